@@ -1,0 +1,28 @@
+// The source text: the newest row of dot patterns that callers have sent for each row number.
+import ./geometry { RowCount, max_cells }
+import ./refusal { Refusal }
+
+// A row of the source. In each pattern, bit 0 is dot 1 and bit 7 is dot 8.
+pub data Line { revision: u32 = 0, patterns: Patterns = [] }
+
+pub type Patterns = List<u8> where it.size <= max_cells
+
+pub type Page { pub readonly lines: List<Line> }
+
+pub fn Page.new(rows: RowCount) -> Page { Page { lines: List.filled(rows, Line {}) } }
+
+pub fn Page.write(edit self, row: Size, take line: Line) fails Refusal {
+  // An update is taken exactly when it's newer than what its row has, and it replaces just that
+  // row.
+  claim succeeds == (row < (old @lines).size and line.revision > (old @lines)[row].revision)
+  claim @lines == if succeeds { (old @lines).with_item_at(row, line) } else { old @lines }
+
+  // No row ever goes back to an older revision, or has two texts under one revision.
+  claim every at, before in old @lines {
+    @lines[at] == before or @lines[at].revision > before.revision
+  }
+
+  if row >= @lines.size { fail Refusal.out_of_range }
+  if line.revision <= @lines[row].revision { fail Refusal.superseded }
+  @lines[row] = line
+}

@@ -1,0 +1,6 @@
+// Why a request was refused, and the code that's sent for it. A refused request changes nothing.
+pub table Refusal | code: u8 {
+  malformed       | 1
+  out_of_range    | 2
+  superseded      | 3
+}

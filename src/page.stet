@@ -7,6 +7,12 @@ pub data Line { revision: u32 = 0, patterns: Patterns = [] }
 
 pub type Patterns = List<u8> where it.size <= max_cells
 
+// Where a character is in the source, and in which update of its row.
+pub data Position { row: Size, offset: Size, revision: u32 }
+
+// What a cell is given to show. The blanks that fill out a layout have no source.
+pub data Glyph { dots: u8 = 0, source: Position? = none }
+
 pub type Page { pub readonly lines: List<Line> }
 
 pub fn Page.new(rows: RowCount) -> Page { Page { lines: List.filled(rows, Line {}) } }

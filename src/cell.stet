@@ -1,0 +1,64 @@
+// One braille cell: its eight pins, and the character that they're moving toward.
+import ./page { Glyph }
+
+// A set of pins is a byte, in which bit 0 is dot 1 and bit 7 is dot 8.
+pub type Cell {
+  pub readonly pins: u8 = 0,  // the ones that are up
+  pub readonly target: Glyph = Glyph {},
+}
+
+pub fn Cell.new() -> Cell { Cell {} }
+
+// The pins that aren't where the target wants them.
+pub fn Cell.wrong_pins(self) -> u8 { @pins ^ @target.dots }
+
+// The wrong pins that only need power.
+pub fn Cell.movable_pins(self) -> u8 { @wrong_pins() }
+
+pub fn Cell.movable_count(self) -> Int {
+  claim 0 <= result <= 8
+
+  @movable_pins().count_ones()
+}
+
+// There's no queue of moves, so whatever the last target had left to do is forgotten.
+pub fn Cell.aim(edit self, target: Glyph) { @target = target }
+
+// All that happened between the two is that some movable pins moved.
+pub spec fn only_advanced(before: Cell, after: Cell) -> Bool {
+  after.target == before.target and ((before.pins ^ after.pins) & ~before.movable_pins()) == 0
+}
+
+// Moves as many pins as there's power for, lowest dot first, and returns how many moved.
+pub fn Cell.drive(edit self, power: Size) -> Size {
+  claim result == (@pins ^ old @pins).count_ones()
+  claim result == min(power, old @movable_count())
+  claim @movable_count() == old @movable_count() - result
+  claim only_advanced(old self, self)
+  claim if result == 0 { self == old self }
+
+  moving = lowest_pins(@movable_pins(), u8(min(power, 8)))
+  @pins ^= moving
+  moving.count_ones()
+}
+
+fn lowest_pins(pins: u8, limit: u8) -> u8 {
+  claim (result & ~pins) == 0
+  claim result.count_ones() == min(Int(limit), pins.count_ones())
+
+  var rest = pins
+  for taken in 0..8 {
+    if taken < limit and rest != 0 { rest &= rest - 1 }  // This clears the lowest bit.
+  }
+
+  pins ^ rest
+}
+
+expect lowest_pins(0b1011_0100, 2) == 0b0001_0100
+expect lowest_pins(0xff, 8) == 0xff
+
+test "lowering a pin takes power, as raising one does" {
+  var cell = Cell { pins: 0b0011, target: Glyph { dots: 0b1110 } }
+  expect cell.drive(2) == 2 and cell.pins == 0b0110
+  expect cell.drive(2) == 1 and cell.pins == 0b1110
+}

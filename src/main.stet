@@ -3,20 +3,22 @@ import cli
 import net
 import tasks
 import server/listener
-import ./device { Shared }
-import ./geometry { RowCount }
+import ./device { Power, Shared }
+import ./geometry { ColumnCount, RowCount }
 import ./talk
 
 // Simulates a multiline braille display.
 data Options is cli.Cli {
-  port: net.Port,      // where to listen, on this machine
-  rows: RowCount = 9,  // how many rows the display has
+  port: net.Port,             // where to listen, on this machine
+  rows: RowCount = 9,         // how many rows the display has
+  columns: ColumnCount = 40,  // how many cells each row has
+  power: Power = 8,           // how many pins can move in one tick
 }
 
 // The exit code is 2 for a bad option, and 1 for any other failure.
 fn main() {
   options = cli.read<Options>("braille")
-  with Shared = device.new(options.rows) {
+  with Shared = device.new(options.rows, options.columns, options.power) {
     has_listened = listener.serve(
       "127.0.0.1",
       options.port,

@@ -5,8 +5,13 @@ import server/scenarios { checkpoint, send_sigterm, write_bytes }
 
 with scenarios
 
+// Starts a display of three rows of six cells, which moves four pins in a tick.
 fn with_display(scenario: fn()) {
-  scenarios.run(main, settings: ["--port", "8090", "--rows", "3"], scenario)
+  scenarios.run(
+    main,
+    settings: ["--port", "8090", "--rows", "3", "--columns", "6", "--power", "4"],
+    scenario,
+  )
 }
 
 // Sends bytes on the named connection, which stays open, and returns what arrives.
@@ -18,6 +23,28 @@ fn frame(kind: u8, payload: [u8]) -> List<u8> {
 
 fn write(row: u8, revision: u32, patterns: [u8]) -> List<u8> {
   frame('W', concat([[row], revision.be_bytes(), patterns]))
+}
+
+fn tick(count: u16) -> List<u8> { frame('T', count.be_bytes()) }
+
+// Sends commands that all have to succeed.
+fn script(commands: [List<u8>]) {
+  expect send("script", commands.join([])) == done.repeat(commands.size)
+}
+
+// The pins that are up, as a line of Unicode braille for each row, with _ for a blank cell.
+fn pins() -> List<Text> {
+  reply = send("script", frame('P', []))
+  expect reply[..3] == ['p', 0, 18]
+  reply[3..].chunks(6).map(
+    row => row
+      .map(dots => if dots == 0 {
+        "_"
+      } else {
+        "{Char.of(0x2800 + u32(dots)) else panic("not braille")}"
+      })
+      .join("")
+  )
 }
 
 const done = "o\0\0"
@@ -65,5 +92,50 @@ test "each row takes only a higher revision, whoever sends it" {
     expect send("b", write(0, 5, [2])) == superseded
     expect send("b", write(1, 4, [2])) == done
     expect send("b", write(0, 6, [2])) == done
+  })
+}
+
+test "an update that's overtaken halfway never comes back" {
+  with_display(() => {
+    script([write(0, 1, [0xff, 0xff, 0xff]), tick(3)])
+    expect pins()[0] == "⣿⠏____"
+    script([write(0, 3, [1])])
+    expect send("late", write(0, 2, [0xff, 0xff])) == superseded
+    script([tick(3)])
+    expect pins()[0] == "⠁_____"
+    script([tick(100)])
+    expect pins()[0] == "⠁_____"
+  })
+}
+
+test "the newest update wins when callers write at once" {
+  with_display(() => {
+    replies = simulate(
+      only: [],
+      () => tasks.map_index(3, i => send("client-{i}", write(0, u32(i + 1), [u8(i + 1)]))),
+    )
+    expect replies[2] == done
+    script([tick(10)])
+    expect pins()[0] == "⠃_____"
+  })
+}
+
+// ## Power
+
+test "the display reports its size and power" {
+  with_display(() => { expect send("a", frame('I', [])) == frame('i', [3, 6, 0, 4]) })
+}
+
+test "pins rise a few at a time, and the display reports the ones that really have" {
+  with_display(() => {
+    script([write(0, 1, [0x3f]), write(2, 7, [0, 0x07])])
+    expect pins() == ["______", "______", "______"]
+    script([tick(1)])
+    expect pins() == ["⠏_____", "______", "______"]
+    expect send("a", frame('S', [])) == frame('s', [0, 5, 0, 0, 0, 1, 0, 0, 0, 0, 0, 0, 0, 7])
+    script([tick(1)])
+    expect pins() == ["⠿_____", "______", "_⠃____"]
+    script([tick(1)])
+    expect pins() == ["⠿_____", "______", "_⠇____"]
   })
 }

@@ -32,3 +32,19 @@ pub fn Page.write(edit self, row: Size, take line: Line) fails Refusal {
   if line.revision <= @lines[row].revision { fail Refusal.superseded }
   @lines[row] = line
 }
+
+// The glyph is either padding, or just what the newest text has at the position that it names.
+pub spec fn Page.agrees_with(self, glyph: Glyph) -> Bool {
+  source = glyph.source else return glyph.dots == 0
+  source.row < @lines.size
+    and @lines[source.row].revision == source.revision
+    and source.offset < @lines[source.row].patterns.size
+    and @lines[source.row].patterns[source.offset] == glyph.dots
+}
+
+pub fn Page.glyph(self, row: Size, offset: Size) -> Glyph {
+  claim @agrees_with(result)
+
+  line = @lines[row]
+  Glyph { dots: line.patterns[offset], source: Position { row, offset, revision: line.revision } }
+}

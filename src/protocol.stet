@@ -10,9 +10,23 @@ pub const header_size = 3
 // The largest request is a write, which has a row and a revision before its patterns.
 pub const max_payload_size = 5 + max_cells
 
-pub type Request = | write(row: Size, line: Line)
+pub type Request = command(Command) | query(Query)
 
-pub type Reply = done | refused(Refusal)
+pub type Command = write(row: Size, line: Line) | tick(count: u16)
+
+pub type Query = info | pins | status
+
+pub type Reply =
+  | done
+  | refused(Refusal)
+  | info(rows: Int, columns: Int, power: u16)
+  | pins(List<u8>)
+  | status(Status)
+
+pub data Status {
+  moving_pins: Int,      // pins that are only waiting for power
+  revisions: List<u32>,  // the newest revision of each row
+}
 
 // ## Requests
 
@@ -34,7 +48,17 @@ pub fn decode(frame: Frame) -> Request fails Refusal {
 
 fn read_request(kind: u8, edit fields: Cursor) -> Request {
   match kind {
+    'I' => :query(:info)
+    'P' => :query(:pins)
+    'S' => :query(:status)
+    else => :command(read_command(kind, edit fields))
+  }
+}
+
+fn read_command(kind: u8, edit fields: Cursor) -> Command {
+  match kind {
     'W' => :write(fields.u8(), read_line(edit fields))
+    'T' => :tick(fields.be16())
     else => fail Refusal.malformed
   }
 }
@@ -51,7 +75,18 @@ pub fn encode(reply: Reply) -> List<u8> {
   match reply {
     :done => framed('o', [])
     :refused(refusal) => framed('x', [refusal.code])
+    :info(rows, columns, power) => framed('i', concat([[u8(rows), u8(columns)], power.be_bytes()]))
+    :pins(pins) => framed('p', pins)
+    :status(status) => framed('s', status_payload(status))
   }
+}
+
+fn status_payload(status: Status) -> List<u8> {
+  var payload = List<u8>()
+  payload.put_be16(u16(status.moving_pins))
+  for revision in status.revisions { payload.put_be32(revision) }
+
+  payload
 }
 
 fn framed(kind: u8, payload: [u8]) -> List<u8> {

@@ -2,7 +2,7 @@
 import tasks
 import server/listener
 import ./device
-import ./protocol { Request }
+import ./protocol { Reply, Request }
 import ./refusal { Refusal }
 
 pub const options: listener.Options = listener.Options {
@@ -20,7 +20,7 @@ pub fn handle_connection(edit connection: listener.Connection) fails listener.En
     }
 
     if next is some(request) {
-      reply = device.carry_out(request) catch refusal { :refused(refusal) }
+      reply = respond(request) catch refusal { :refused(refusal) }
       connection.send(protocol.encode(reply))
     } else {
       connection.fill_buffer()
@@ -34,4 +34,14 @@ fn take_request(edit connection: listener.Connection) -> Request? fails Refusal 
   request = protocol.decode(frame)
   connection.skip(protocol.header_size + frame.payload.size)
   request
+}
+
+fn respond(request: Request) -> Reply fails Refusal {
+  match request {
+    :query(query) => device.answer(query)
+    :command(command) => {
+      device.carry_out(command)
+      :done
+    }
+  }
 }

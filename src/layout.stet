@@ -1,0 +1,25 @@
+// Decides which character of the source each cell is given.
+import ./geometry { ColumnCount }
+import ./page { Glyph, Page }
+
+// A glyph for each cell, by row and then by column.
+pub type Layout = List<List<Glyph>>
+
+// Puts each character at its own row and column, and cuts off a row that's too long.
+pub fn fixed(page: Page, columns: ColumnCount) -> Layout {
+  claim result.size == page.lines.size
+  claim every glyphs in result { glyphs.size == columns }
+  claim every glyphs in result {
+    every glyph in glyphs { page.agrees_with(glyph) }
+  }
+
+  var layout: Layout = []
+  for row, line in page.lines {
+    var glyphs = List.filled(columns, Glyph {})
+    for offset in 0..min(line.patterns.size, columns) { glyphs[offset] = page.glyph(row, offset) }
+
+    layout.push(glyphs)
+  }
+
+  layout
+}

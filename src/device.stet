@@ -1,6 +1,7 @@
 // The one device that all connections share, and what each request does to it. A change runs on a
 // draft, so one that's refused leaves the device as it was.
 import shared_state { SharedState }
+import tasks
 import ./display { Display }
 import ./geometry { ColumnCount, RowCount }
 import ./protocol { Command, Query, Reply, Status }
@@ -11,25 +12,57 @@ pub shared port Shared = SharedState<Device>
 // How many pins can move in one tick.
 pub type Power = u16 where it >= 1
 
-pub type Device { display: Display, power: Power }
+pub type TickLength = Duration where it >= 1ms, "has to be at least 1ms"
 
-pub fn new(rows: RowCount, columns: ColumnCount, power: Power) -> SharedState<Device> {
-  shared_state.new(Device { display: Display(rows, columns), power })
+// What makes ticks pass: a timer, or callers' requests.
+pub type Pace = timed(TickLength) | manual
+
+pub type Device { display: Display, power: Power, pace: Pace }
+
+const device_changed = tasks.Notify.new()
+
+pub fn new(rows: RowCount, columns: ColumnCount, power: Power, pace: Pace) -> SharedState<Device> {
+  shared_state.new(Device { display: Display(rows, columns), power, pace })
 }
 
+// ## Commands
+
 pub fn carry_out(command: Command) fails Refusal {
-  shared_state.change(Shared, (device, _) => device.apply(command))
+  shared_state.change(Shared, (device, tx) => {
+    device.apply(command)
+    tx.wake_all(device_changed)
+  })
 }
 
 fn Device.apply(edit self, command: Command) fails Refusal {
   match command {
     :write(row, line) => @display.write(row, line)
-    :tick(count) => @tick(count)
+    :tick(count) => {
+      // Beside a timer, these ticks would take the display over its power limit.
+      if @pace is not :manual { fail Refusal.not_manual }
+      @tick(count)
+    }
   }
 }
 
+// ## Time
+
 // Nothing else happens between these ticks, so one refresh can spend the power of them all.
 fn Device.tick(edit self, count: u16) { _ = @display.refresh(Int(count) * @power) }
+
+// Runs the timer until it's canceled. It rests while no pin can move.
+pub fn run_timer() {
+  :timed(length) = shared_state.read(Shared, device => device.pace) else return
+  while device_changed.wait_until(forever, has_pins_to_move) and tasks.sleep(length) is :woke {
+    shared_state.change(Shared, (device, _) => device.tick(1))
+  }
+}
+
+fn has_pins_to_move() -> Bool {
+  shared_state.read(Shared, device => device.display.movable_count() > 0)
+}
+
+// ## Queries
 
 pub fn answer(query: Query) -> Reply {
   shared_state.read(Shared, device => match query {

@@ -3,7 +3,7 @@ import cli
 import net
 import tasks
 import server/listener
-import ./device { Power, Shared }
+import ./device { Pace, Power, Shared, TickLength }
 import ./geometry { ColumnCount, RowCount }
 import ./talk
 
@@ -13,12 +13,15 @@ data Options is cli.Cli {
   rows: RowCount = 9,         // how many rows the display has
   columns: ColumnCount = 40,  // how many cells each row has
   power: Power = 8,           // how many pins can move in one tick
+  tick: TickLength = 10ms,    // how long a tick takes
+  manual: Bool,               // tick only when a caller asks, so that tests repeat exactly
 }
 
 // The exit code is 2 for a bad option, and 1 for any other failure.
 fn main() {
   options = cli.read<Options>("braille")
-  with Shared = device.new(options.rows, options.columns, options.power) {
+  pace: Pace = if options.manual { :manual } else { :timed(options.tick) }
+  with Shared = device.new(options.rows, options.columns, options.power, pace) {
     has_listened = listener.serve(
       "127.0.0.1",
       options.port,
@@ -26,6 +29,7 @@ fn main() {
       port => Console.line("listening on 127.0.0.1:{port}"),
       connection => talk.handle_connection(edit connection),
       (_, _) => {},  // The protocol has no message for the end of a connection.
+      background: device.run_timer,
     )
     if not has_listened { tasks.quit(1) }
   }

@@ -1,17 +1,18 @@
 // These tests run the real main on a simulated network and clock. They spell out the protocol's
 // bytes, and share no code with the server's own encoder.
 import tasks
-import server/scenarios { checkpoint, send_sigterm, write_bytes }
+import server/scenarios { checkpoint, send_sigterm, wait, write_bytes }
 
 with scenarios
 
-// Starts a display of three rows of six cells, which moves four pins in a tick.
+const small_display: List<Str> = ["--port=8090", "--rows=3", "--columns=6", "--power=4"]
+
 fn with_display(scenario: fn()) {
-  scenarios.run(
-    main,
-    settings: ["--port", "8090", "--rows", "3", "--columns", "6", "--power", "4"],
-    scenario,
-  )
+  scenarios.run(main, settings: small_display + ["--manual"], scenario)
+}
+
+fn with_timed_display(scenario: fn()) {
+  scenarios.run(main, settings: small_display + ["--tick=10s"], scenario)
 }
 
 // Sends bytes on the named connection, which stays open, and returns what arrives.
@@ -51,6 +52,7 @@ const done = "o\0\0"
 const malformed = "x\0\x01\x01"
 const out_of_range = "x\0\x01\x02"
 const superseded = "x\0\x01\x03"
+const not_manual = "x\0\x01\x04"
 
 // ## Frames and connections
 
@@ -72,9 +74,9 @@ test "a frame that's unknown, short or too large closes the connection" {
   })
 }
 
-test "a shutdown doesn't wait for an idle client" {
-  with_display(() => {
-    expect send("a", write(0, 1, [])) == done
+test "a shutdown doesn't wait for an idle client or for the timer" {
+  with_timed_display(() => {
+    expect send("a", write(0, 1, [each(0, 0xff)])) == done
     since = checkpoint()
     send_sigterm()
     expect since.exit_codes() == [0]
@@ -137,5 +139,18 @@ test "pins rise a few at a time, and the display reports the ones that really ha
     expect pins() == ["⠿_____", "______", "_⠃____"]
     script([tick(1)])
     expect pins() == ["⠿_____", "______", "_⠇____"]
+  })
+}
+
+test "the timer moves pins at a steady rate, and saves up no power while it rests" {
+  with_timed_display(() => {
+    wait(35s)
+    script([write(0, 1, [0xff, 0xff])])
+    expect send("a", tick(1)) == not_manual
+    wait(5s)
+    for expected in ["______", "⠏_____", "⣿_____", "⣿⠏____", "⣿⣿____"] {
+      expect pins()[0] == expected
+      wait(10s)
+    }
   })
 }

@@ -3,4 +3,5 @@ pub table Refusal | code: u8 {
   malformed       | 1
   out_of_range    | 2
   superseded      | 3
+  not_manual      | 4
 }

@@ -1,10 +1,14 @@
 // One braille cell: its eight pins, and the character that they're moving toward.
 import ./page { Glyph }
 
+// A finger that rests on a cell. A light touch presses on no pins.
+pub data Finger { pressed_pins: u8 }
+
 // A set of pins is a byte, in which bit 0 is dot 1 and bit 7 is dot 8.
 pub type Cell {
   pub readonly pins: u8 = 0,  // the ones that are up
   pub readonly target: Glyph = Glyph {},
+  pub readonly finger: Finger? = none,
 }
 
 pub fn Cell.new() -> Cell { Cell {} }
@@ -12,8 +16,19 @@ pub fn Cell.new() -> Cell { Cell {} }
 // The pins that aren't where the target wants them.
 pub fn Cell.wrong_pins(self) -> u8 { @pins ^ @target.dots }
 
-// The wrong pins that only need power.
-pub fn Cell.movable_pins(self) -> u8 { @wrong_pins() }
+// The pins that should rise, but can't for now. A finger doesn't stop a pin from falling.
+pub fn Cell.held_pins(self) -> u8 {
+  @wrong_pins() & @target.dots & (@finger?.pressed_pins else 0)
+}
+
+// The wrong pins that only need power. Asking this again on every tick is what retries a held pin.
+pub fn Cell.movable_pins(self) -> u8 {
+  claim (result & ~(@pins ^ @target.dots)) == 0
+  claim if @finger is some(finger) { (result & finger.pressed_pins & ~@pins) == 0 }
+  claim if @finger is none { result == (@pins ^ @target.dots) }
+
+  @wrong_pins() & ~@held_pins()
+}
 
 pub fn Cell.movable_count(self) -> Int {
   claim 0 <= result <= 8
@@ -24,9 +39,13 @@ pub fn Cell.movable_count(self) -> Int {
 // There's no queue of moves, so whatever the last target had left to do is forgotten.
 pub fn Cell.aim(edit self, target: Glyph) { @target = target }
 
+pub fn Cell.set_finger(edit self, finger: Finger?) { @finger = finger }
+
 // All that happened between the two is that some movable pins moved.
 pub spec fn only_advanced(before: Cell, after: Cell) -> Bool {
-  after.target == before.target and ((before.pins ^ after.pins) & ~before.movable_pins()) == 0
+  after.target == before.target
+    and after.finger == before.finger
+    and ((before.pins ^ after.pins) & ~before.movable_pins()) == 0
 }
 
 // Moves as many pins as there's power for, lowest dot first, and returns how many moved.
@@ -61,4 +80,14 @@ test "lowering a pin takes power, as raising one does" {
   var cell = Cell { pins: 0b0011, target: Glyph { dots: 0b1110 } }
   expect cell.drive(2) == 2 and cell.pins == 0b0110
   expect cell.drive(2) == 1 and cell.pins == 0b1110
+}
+
+test "a finger stops pins from rising, but not from falling" {
+  var cell = Cell {
+    pins: 0b0011,
+    target: Glyph { dots: 0b1110 },
+    finger: Finger { pressed_pins: 0b0111 },
+  }
+
+  expect cell.drive(8) == 2 and cell.pins == 0b1010 and cell.held_pins() == 0b0100
 }

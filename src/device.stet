@@ -37,6 +37,7 @@ pub fn carry_out(command: Command) fails Refusal {
 fn Device.apply(edit self, command: Command) fails Refusal {
   match command {
     :write(row, line) => @display.write(row, line)
+    :set_finger(spot, finger) => @display.set_finger(spot, finger)
     :tick(count) => {
       // Beside a timer, these ticks would take the display over its power limit.
       if @pace is not :manual { fail Refusal.not_manual }
@@ -75,6 +76,7 @@ pub fn answer(query: Query) -> Reply {
 fn Device.status(self) -> Status {
   Status {
     moving_pins: @display.movable_count(),
+    held_pins: @display.held_count(),
     revisions: @display.page.lines.map(line => line.revision),
   }
 }

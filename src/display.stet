@@ -1,5 +1,6 @@
 // The display: the source text, and the cells that it's laid out on.
-import ./geometry { ColumnCount, RowCount }
+import ./cell { Finger }
+import ./geometry { ColumnCount, RowCount, Spot }
 import ./layout
 import ./page { Line, Page }
 import ./refusal { Refusal }
@@ -22,6 +23,10 @@ pub fn Display.new(rows: RowCount, columns: ColumnCount) -> Display {
   Display { page: Page(rows), rows: List.filled(rows, Row(columns)), columns }
 }
 
+fn Display.check_spot(self, spot: Spot) fails Refusal {
+  if spot.row >= @rows.size or spot.column >= @columns { fail Refusal.out_of_range }
+}
+
 // ## Text
 
 pub fn Display.write(edit self, row: Size, take line: Line) fails Refusal {
@@ -41,12 +46,60 @@ fn aim(edit rows: List<Row>, page: Page, columns: ColumnCount) {
   for at, glyphs in layout.fixed(page, columns) { rows[at].aim(glyphs) }
 }
 
+// ## Fingers
+
+pub fn Display.set_finger(edit self, spot: Spot, finger: Finger?) fails Refusal {
+  @check_spot(spot)
+  @rows[spot.row].cells[spot.column].set_finger(finger)
+}
+
+// How many rows each row is from the nearest finger. With no finger, all of them count as 0.
+pub fn Display.finger_distances(self) -> List<Int> {
+  claim result.size == @rows.size
+  claim every at, distance in result {
+    every other, row in @rows {
+      if row.is_touched() { distance <= (at - other).abs() }
+    }
+  }
+
+  claim if @rows.any(row => row.is_touched()) {
+    every at, distance in result {
+      any other, row in @rows { row.is_touched() and distance == (at - other).abs() }
+    }
+  }
+
+  is_touched = @rows.map(row => row.is_touched())
+  List.filled_by(@rows.size, at => distance_to_nearest(is_touched, at) else 0)
+}
+
+fn distance_to_nearest(is_touched: [Bool], at: Size) -> Int? {
+  claim every other, touched in is_touched {
+    if touched { result is some(distance) and distance <= (at - other).abs() }
+  }
+
+  claim if result is some(distance) {
+    any other, touched in is_touched { touched and distance == (at - other).abs() }
+  }
+
+  var nearest: Int? = none
+  for other, touched in is_touched {
+    distance = (at - other).abs()
+    if touched { nearest = min(nearest else distance, distance) }
+  }
+
+  nearest
+}
+
 // ## Pins
 
 // The pins that are really up, with a byte for each cell in reading order.
 pub fn Display.pins(self) -> List<u8> { @rows.flat_map(row => row.cells.map(cell => cell.pins)) }
 
 pub fn Display.movable_count(self) -> Int { @rows.sum(row => row.movable_count()) }
+
+pub fn Display.held_count(self) -> Int {
+  @rows.sum(row => row.cells.sum(cell => cell.held_pins().count_ones()))
+}
 
 // Moves up to `power` pins toward their targets, and returns how many moved.
 pub fn Display.refresh(edit self, power: Size) -> Size {
@@ -58,8 +111,35 @@ pub fn Display.refresh(edit self, power: Size) -> Size {
   claim @page == old @page
   claim every at, row in @rows { row_only_advanced((old @rows)[at], row) }
 
+  // A row is only given power once every row that's nearer a finger has no pin left that can move.
+  claim every near in 0..@rows.size {
+    every far in 0..@rows.size {
+      if (old @finger_distances())[near] < (old @finger_distances())[far]
+          and @rows[far] != (old @rows)[far] {
+        @rows[near].movable_count() == 0
+      }
+    }
+  }
+
+  distances = @finger_distances()
+  order = List.filled_by(@rows.size, at => at).sorted_by(at => distances[at])
   var moved: Size = 0
-  for at in 0..@rows.size { moved += @rows[at].drive(power - moved) }
+  for turn, at in order {
+    invariant moved <= power and @rows.size == (old @rows).size
+    invariant @rows.sum(row => row.movable_count()) == old @movable_count() - moved
+    invariant every later in turn..order.size { @rows[order[later]] == (old @rows)[order[later]] }
+    invariant every other, row in @rows { row_only_advanced((old @rows)[other], row) }
+    invariant moved == power
+      or every earlier in 0..turn { @rows[order[earlier]].movable_count() == 0 }
+    invariant every later in 0..turn {
+      every earlier in 0..later {
+        @rows[order[later]] == (old @rows)[order[later]]
+          or @rows[order[earlier]].movable_count() == 0
+      }
+    }
+
+    moved += @rows[at].drive(power - moved)
+  }
 
   moved
 }

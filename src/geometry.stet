@@ -7,3 +7,6 @@ pub const max_cells = max_rows * max_columns
 
 pub type RowCount = Int where 1 <= it <= max_rows
 pub type ColumnCount = Int where 1 <= it <= max_columns
+
+// A cell's place on the display, counted from 0 at the top left.
+pub data Spot { row: u8, column: u8 }

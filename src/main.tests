@@ -28,6 +28,12 @@ fn write(row: u8, revision: u32, patterns: [u8]) -> List<u8> {
 
 fn tick(count: u16) -> List<u8> { frame('T', count.be_bytes()) }
 
+fn finger(row: u8, column: u8, pressed_pins: u8) -> List<u8> {
+  frame('F', [row, column, pressed_pins])
+}
+
+fn lift(row: u8, column: u8) -> List<u8> { frame('L', [row, column]) }
+
 // Sends commands that all have to succeed.
 fn script(commands: [List<u8>]) {
   expect send("script", commands.join([])) == done.repeat(commands.size)
@@ -134,7 +140,7 @@ test "pins rise a few at a time, and the display reports the ones that really ha
     expect pins() == ["______", "______", "______"]
     script([tick(1)])
     expect pins() == ["⠏_____", "______", "______"]
-    expect send("a", frame('S', [])) == frame('s', [0, 5, 0, 0, 0, 1, 0, 0, 0, 0, 0, 0, 0, 7])
+    expect send("a", frame('S', [])) == frame('s', [0, 5, 0, 0, 0, 0, 0, 1, 0, 0, 0, 0, 0, 0, 0, 7])
     script([tick(1)])
     expect pins() == ["⠿_____", "______", "_⠃____"]
     script([tick(1)])
@@ -152,5 +158,57 @@ test "the timer moves pins at a steady rate, and saves up no power while it rest
       expect pins()[0] == expected
       wait(10s)
     }
+  })
+}
+
+// ## Fingers
+
+fn fill_each_row() {
+  script([write(0, 1, [0xff]), write(1, 1, [0xff]), write(2, 1, [0xff])])
+}
+
+test "the refresh starts at the finger, and follows it when it moves" {
+  with_display(() => {
+    fill_each_row()
+    script([finger(2, 5, 0), tick(3)])
+    expect pins() == ["______", "⠏_____", "⣿_____"]
+    script([finger(0, 5, 0), lift(2, 5), tick(1)])
+    expect pins() == ["⠏_____", "⠏_____", "⣿_____"]
+  })
+}
+
+test "with two fingers, both of their rows come first, and the upper wins the tie" {
+  with_display(() => {
+    fill_each_row()
+    script([finger(2, 0, 0), finger(0, 0, 0), tick(3)])
+    expect pins() == ["⣿_____", "______", "⠏_____"]
+  })
+}
+
+test "held pins don't hold up the rest, and are retried with the newest text" {
+  with_display(() => {
+    fill_each_row()
+    script([finger(0, 0, 0xff), tick(4)])
+    expect pins() == ["______", "⣿_____", "⣿_____"]
+    expect send("a", frame('S', []))[3..7] == [0, 0, 0, 8]
+    script([write(0, 2, [1]), lift(0, 0), tick(1)])
+    expect pins()[0] == "⠁_____"
+  })
+}
+
+test "the timer retries a held pin however long it was held" {
+  with_timed_display(() => {
+    script([finger(0, 0, 1), write(0, 1, [3])])
+    wait(50s)
+    expect pins()[0] == "⠂_____"
+    script([finger(0, 0, 0)])
+    wait(11s)
+    expect pins()[0] == "⠃_____"
+  })
+}
+
+test "a finger has to be on the display" {
+  with_display(() => {
+    expect send("a", each(finger(3, 0, 0), finger(0, 6, 0), lift(255, 255))) == out_of_range
   })
 }

@@ -1,7 +1,8 @@
 // Requests and replies, and their bytes. A frame is a letter for its kind, a two-byte size and a
 // payload of that size. Numbers are big-endian.
 import cursor { Cursor }
-import ./geometry { max_cells }
+import ./cell { Finger }
+import ./geometry { Spot, max_cells }
 import ./page { Line, Patterns }
 import ./refusal { Refusal }
 
@@ -12,7 +13,7 @@ pub const max_payload_size = 5 + max_cells
 
 pub type Request = command(Command) | query(Query)
 
-pub type Command = write(row: Size, line: Line) | tick(count: u16)
+pub type Command = write(row: Size, line: Line) | tick(count: u16) | set_finger(Spot, Finger?)
 
 pub type Query = info | pins | status
 
@@ -25,6 +26,7 @@ pub type Reply =
 
 pub data Status {
   moving_pins: Int,      // pins that are only waiting for power
+  held_pins: Int,        // pins that a finger is keeping down
   revisions: List<u32>,  // the newest revision of each row
 }
 
@@ -59,9 +61,13 @@ fn read_command(kind: u8, edit fields: Cursor) -> Command {
   match kind {
     'W' => :write(fields.u8(), read_line(edit fields))
     'T' => :tick(fields.be16())
+    'F' => :set_finger(read_spot(edit fields), Finger { pressed_pins: fields.u8() })
+    'L' => :set_finger(read_spot(edit fields), none)
     else => fail Refusal.malformed
   }
 }
+
+fn read_spot(edit fields: Cursor) -> Spot { Spot { row: fields.u8(), column: fields.u8() } }
 
 fn read_line(edit fields: Cursor) -> Line {
   revision = fields.be32()
@@ -84,6 +90,7 @@ pub fn encode(reply: Reply) -> List<u8> {
 fn status_payload(status: Status) -> List<u8> {
   var payload = List<u8>()
   payload.put_be16(u16(status.moving_pins))
+  payload.put_be16(u16(status.held_pins))
   for revision in status.revisions { payload.put_be32(revision) }
 
   payload

@@ -13,6 +13,8 @@ pub fn Row.movable_count(self) -> Int {
   @cells.sum(cell => cell.movable_count())
 }
 
+pub fn Row.is_touched(self) -> Bool { @cells.any(cell => cell.finger is not none) }
+
 pub fn Row.aim(edit self, glyphs: [Glyph]) {
   require glyphs.size == @cells.size
 

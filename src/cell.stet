@@ -9,25 +9,30 @@ pub type Cell {
   pub readonly pins: u8 = 0,  // the ones that are up
   pub readonly target: Glyph = Glyph {},
   pub readonly finger: Finger? = none,
+  pub readonly is_failed: Bool = false,  // A failed cell's pins are stuck where they were.
 }
 
 pub fn Cell.new() -> Cell { Cell {} }
 
-// The pins that aren't where the target wants them.
-pub fn Cell.wrong_pins(self) -> u8 { @pins ^ @target.dots }
+// The pins that have yet to move. The display doesn't try those of a failed cell.
+fn Cell.pending_pins(self) -> u8 {
+  if @is_failed { 0 } else { @pins ^ @target.dots }
+}
 
 // The pins that should rise, but can't for now. A finger doesn't stop a pin from falling.
 pub fn Cell.held_pins(self) -> u8 {
-  @wrong_pins() & @target.dots & (@finger?.pressed_pins else 0)
+  @pending_pins() & @target.dots & (@finger?.pressed_pins else 0)
 }
 
-// The wrong pins that only need power. Asking this again on every tick is what retries a held pin.
+// The pending pins that only need power. Asking this again on every tick is what retries a held
+// pin.
 pub fn Cell.movable_pins(self) -> u8 {
   claim (result & ~(@pins ^ @target.dots)) == 0
   claim if @finger is some(finger) { (result & finger.pressed_pins & ~@pins) == 0 }
-  claim if @finger is none { result == (@pins ^ @target.dots) }
+  claim if @is_failed { result == 0 }
+  claim if @finger is none and not @is_failed { result == (@pins ^ @target.dots) }
 
-  @wrong_pins() & ~@held_pins()
+  @pending_pins() & ~@held_pins()
 }
 
 pub fn Cell.movable_count(self) -> Int {
@@ -41,10 +46,13 @@ pub fn Cell.aim(edit self, target: Glyph) { @target = target }
 
 pub fn Cell.set_finger(edit self, finger: Finger?) { @finger = finger }
 
+pub fn Cell.set_failed(edit self, is_failed: Bool) { @is_failed = is_failed }
+
 // All that happened between the two is that some movable pins moved.
 pub spec fn only_advanced(before: Cell, after: Cell) -> Bool {
   after.target == before.target
     and after.finger == before.finger
+    and after.is_failed == before.is_failed
     and ((before.pins ^ after.pins) & ~before.movable_pins()) == 0
 }
 

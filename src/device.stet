@@ -38,6 +38,7 @@ fn Device.apply(edit self, command: Command) fails Refusal {
   match command {
     :write(row, line) => @display.write(row, line)
     :set_finger(spot, finger) => @display.set_finger(spot, finger)
+    :set_failed(spot, is_failed) => @display.set_failed(spot, is_failed)
     :tick(count) => {
       // Beside a timer, these ticks would take the display over its power limit.
       if @pace is not :manual { fail Refusal.not_manual }
@@ -77,6 +78,7 @@ fn Device.status(self) -> Status {
   Status {
     moving_pins: @display.movable_count(),
     held_pins: @display.held_count(),
+    hidden_characters: @display.hidden_count(),
     revisions: @display.page.lines.map(line => line.revision),
   }
 }

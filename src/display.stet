@@ -34,6 +34,19 @@ pub fn Display.write(edit self, row: Size, take line: Line) fails Refusal {
   aim(edit @rows, @page, @columns)
 }
 
+pub fn Display.set_failed(edit self, spot: Spot, is_failed: Bool) fails Refusal {
+  @check_spot(spot)
+  @rows[spot.row].cells[spot.column].set_failed(is_failed)
+}
+
+// How many characters, apart from blanks, have no working cell to show them.
+pub fn Display.hidden_count(self) -> Int {
+  written = @page.lines.sum(line => line.patterns.count(dots => dots != 0))
+  placed =
+    @rows.sum(row => row.cells.count(cell => not cell.is_failed and not cell.target.is_blank()))
+  written - placed
+}
+
 // Lays the page out afresh, and gives each cell its new target.
 fn aim(edit rows: List<Row>, page: Page, columns: ColumnCount) {
   proved require rows.size == page.lines.size, every row in rows { row.cells.size == columns }

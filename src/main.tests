@@ -34,6 +34,12 @@ fn finger(row: u8, column: u8, pressed_pins: u8) -> List<u8> {
 
 fn lift(row: u8, column: u8) -> List<u8> { frame('L', [row, column]) }
 
+fn break_cell(row: u8, column: u8) -> List<u8> { frame('B', [row, column, 1]) }
+
+fn repair_cell(row: u8, column: u8) -> List<u8> { frame('B', [row, column, 0]) }
+
+fn hidden_characters() -> u32? { send("script", frame('S', [])).be32(7) }
+
 // Sends commands that all have to succeed.
 fn script(commands: [List<u8>]) {
   expect send("script", commands.join([])) == done.repeat(commands.size)
@@ -71,9 +77,15 @@ test "frames may arrive in pieces, or several at once" {
   })
 }
 
-test "a frame that's unknown, short or too large closes the connection" {
+test "a frame that's malformed or too large closes the connection" {
   with_display(() => {
-    bad = each(frame('?', []), frame('W', [0, 0]), write(0, 1, List.filled(4097, u8(1))))
+    bad = each(
+      frame('?', []),
+      frame('W', [0, 0]),
+      frame('P', [0]),
+      frame('B', [0, 0, 2]),
+      write(0, 1, List.filled(4097, u8(1))),
+    )
     reply = write_bytes("a", bad + write(0, 5, []), 1s)
     expect reply.bytes() == malformed and reply.is_closed()
     expect send("b", write(0, 1, List.filled(4096, u8(1)))) == done
@@ -140,7 +152,9 @@ test "pins rise a few at a time, and the display reports the ones that really ha
     expect pins() == ["______", "______", "______"]
     script([tick(1)])
     expect pins() == ["⠏_____", "______", "______"]
-    expect send("a", frame('S', [])) == frame('s', [0, 5, 0, 0, 0, 0, 0, 1, 0, 0, 0, 0, 0, 0, 0, 7])
+    counts = "\0\x05" + "\0\0" + "\0\0\0\0"
+    revisions = "\0\0\0\x01" + "\0\0\0\0" + "\0\0\0\x07"
+    expect send("a", frame('S', [])) == frame('s', counts + revisions)
     script([tick(1)])
     expect pins() == ["⠿_____", "______", "_⠃____"]
     script([tick(1)])
@@ -210,5 +224,18 @@ test "the timer retries a held pin however long it was held" {
 test "a finger has to be on the display" {
   with_display(() => {
     expect send("a", each(finger(3, 0, 0), finger(0, 6, 0), lift(255, 255))) == out_of_range
+  })
+}
+
+// ## Failed cells
+
+test "a failed cell sticks and hides its character, until it's repaired" {
+  with_display(() => {
+    script([write(0, 1, [1, 1, 1]), tick(1), break_cell(0, 1)])
+    script([write(0, 2, [3, 3, 3, 0, 0, 0, 0, 3]), tick(9)])
+    expect pins()[0] == "⠃⠁⠃___" and hidden_characters() == 2
+    script([repair_cell(0, 1), tick(1)])
+    expect pins()[0] == "⠃⠃⠃___" and hidden_characters() == 1
+    expect send("a", break_cell(0, 6)) == out_of_range
   })
 }

@@ -13,6 +13,8 @@ pub data Position { row: Size, offset: Size, revision: u32 }
 // What a cell is given to show. The blanks that fill out a layout have no source.
 pub data Glyph { dots: u8 = 0, source: Position? = none }
 
+pub fn Glyph.is_blank(self) -> Bool { @dots == 0 }
+
 pub type Page { pub readonly lines: List<Line> }
 
 pub fn Page.new(rows: RowCount) -> Page { Page { lines: List.filled(rows, Line {}) } }

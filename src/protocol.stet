@@ -13,7 +13,11 @@ pub const max_payload_size = 5 + max_cells
 
 pub type Request = command(Command) | query(Query)
 
-pub type Command = write(row: Size, line: Line) | tick(count: u16) | set_finger(Spot, Finger?)
+pub type Command =
+  | write(row: Size, line: Line)
+  | tick(count: u16)
+  | set_finger(Spot, Finger?)
+  | set_failed(Spot, is_failed: Bool)
 
 pub type Query = info | pins | status
 
@@ -25,9 +29,10 @@ pub type Reply =
   | status(Status)
 
 pub data Status {
-  moving_pins: Int,      // pins that are only waiting for power
-  held_pins: Int,        // pins that a finger is keeping down
-  revisions: List<u32>,  // the newest revision of each row
+  moving_pins: Int,        // pins that are only waiting for power
+  held_pins: Int,          // pins that a finger is keeping down
+  hidden_characters: Int,  // characters that no working cell was given
+  revisions: List<u32>,    // the newest revision of each row
 }
 
 // ## Requests
@@ -63,11 +68,20 @@ fn read_command(kind: u8, edit fields: Cursor) -> Command {
     'T' => :tick(fields.be16())
     'F' => :set_finger(read_spot(edit fields), Finger { pressed_pins: fields.u8() })
     'L' => :set_finger(read_spot(edit fields), none)
+    'B' => :set_failed(read_spot(edit fields), read_flag(edit fields))
     else => fail Refusal.malformed
   }
 }
 
 fn read_spot(edit fields: Cursor) -> Spot { Spot { row: fields.u8(), column: fields.u8() } }
+
+fn read_flag(edit fields: Cursor) -> Bool {
+  match fields.u8() {
+    0 => false
+    1 => true
+    else => fail Refusal.malformed
+  }
+}
 
 fn read_line(edit fields: Cursor) -> Line {
   revision = fields.be32()
@@ -91,6 +105,7 @@ fn status_payload(status: Status) -> List<u8> {
   var payload = List<u8>()
   payload.put_be16(u16(status.moving_pins))
   payload.put_be16(u16(status.held_pins))
+  payload.put_be32(u32(status.hidden_characters))
   for revision in status.revisions { payload.put_be32(revision) }
 
   payload

@@ -39,6 +39,7 @@ fn Device.apply(edit self, command: Command) fails Refusal {
     :write(row, line) => @display.write(row, line)
     :set_finger(spot, finger) => @display.set_finger(spot, finger)
     :set_failed(spot, is_failed) => @display.set_failed(spot, is_failed)
+    :set_reflowing(is_reflowing) => @display.set_reflowing(is_reflowing)
     :tick(count) => {
       // Beside a timer, these ticks would take the display over its power limit.
       if @pace is not :manual { fail Refusal.not_manual }

@@ -3,6 +3,7 @@ import ./cell { Finger }
 import ./geometry { ColumnCount, RowCount, Spot }
 import ./layout
 import ./page { Line, Page }
+import ./reflow
 import ./refusal { Refusal }
 import ./row { Row, row_only_advanced }
 
@@ -10,6 +11,7 @@ pub type Display {
   pub readonly page: Page,
   pub readonly rows: List<Row>,
   pub readonly columns: ColumnCount,
+  pub readonly is_reflowing: Bool = false,
 }
   claim @rows.size == @page.lines.size
   claim every row in @rows { row.cells.size == @columns }
@@ -18,6 +20,17 @@ pub type Display {
   claim every row in @rows {
     every cell in row.cells { @page.agrees_with(cell.target) }
   }
+
+  // While it's reflowing, no text is given to a failed cell.
+  claim if @is_reflowing { avoids_failed_cells(@rows) }
+
+pub spec fn avoids_failed_cells(rows: [Row]) -> Bool {
+  every row in rows {
+    every cell in row.cells {
+      if cell.is_failed { cell.target.source is none }
+    }
+  }
+}
 
 pub fn Display.new(rows: RowCount, columns: ColumnCount) -> Display {
   Display { page: Page(rows), rows: List.filled(rows, Row(columns)), columns }
@@ -31,12 +44,18 @@ fn Display.check_spot(self, spot: Spot) fails Refusal {
 
 pub fn Display.write(edit self, row: Size, take line: Line) fails Refusal {
   @page.write(row, line)
-  aim(edit @rows, @page, @columns)
+  aim(edit @rows, @page, @columns, @is_reflowing)
 }
 
 pub fn Display.set_failed(edit self, spot: Spot, is_failed: Bool) fails Refusal {
   @check_spot(spot)
   @rows[spot.row].cells[spot.column].set_failed(is_failed)
+  aim(edit @rows, @page, @columns, @is_reflowing)
+}
+
+pub fn Display.set_reflowing(edit self, is_reflowing: Bool) {
+  @is_reflowing = is_reflowing
+  aim(edit @rows, @page, @columns, @is_reflowing)
 }
 
 // How many characters, apart from blanks, have no working cell to show them.
@@ -48,7 +67,7 @@ pub fn Display.hidden_count(self) -> Int {
 }
 
 // Lays the page out afresh, and gives each cell its new target.
-fn aim(edit rows: List<Row>, page: Page, columns: ColumnCount) {
+fn aim(edit rows: List<Row>, page: Page, columns: ColumnCount, is_reflowing: Bool) {
   proved require rows.size == page.lines.size, every row in rows { row.cells.size == columns }
 
   claim rows.size == page.lines.size, every row in rows { row.cells.size == columns }
@@ -56,7 +75,15 @@ fn aim(edit rows: List<Row>, page: Page, columns: ColumnCount) {
     every cell in row.cells { page.agrees_with(cell.target) }
   }
 
-  for at, glyphs in layout.fixed(page, columns) { rows[at].aim(glyphs) }
+  claim if is_reflowing { avoids_failed_cells(rows) }
+
+  targets = if is_reflowing {
+    reflow.lay_out(page, rows.map(row => row.cells.map(cell => cell.is_failed)), columns)
+  } else {
+    layout.fixed(page, columns)
+  }
+
+  for at, glyphs in targets { rows[at].aim(glyphs) }
 }
 
 // ## Fingers

@@ -38,6 +38,10 @@ fn break_cell(row: u8, column: u8) -> List<u8> { frame('B', [row, column, 1]) }
 
 fn repair_cell(row: u8, column: u8) -> List<u8> { frame('B', [row, column, 0]) }
 
+fn reflow(is_on: Bool) -> List<u8> {
+  frame('R', [if is_on { 1 } else { 0 }])
+}
+
 fn hidden_characters() -> u32? { send("script", frame('S', [])).be32(7) }
 
 // Sends commands that all have to succeed.
@@ -237,5 +241,18 @@ test "a failed cell sticks and hides its character, until it's repaired" {
     script([repair_cell(0, 1), tick(1)])
     expect pins()[0] == "⠃⠃⠃___" and hidden_characters() == 1
     expect send("a", break_cell(0, 6)) == out_of_range
+  })
+}
+
+test "text is reflowed whenever a cell fails or is repaired, or reflowing is switched" {
+  with_display(() => {
+    script([reflow(true), write(0, 1, [1, 0, 9, 1, 3]), break_cell(0, 3), tick(9)])
+    expect pins() == ["⠁_____", "⠉⠁⠃___", "______"] and hidden_characters() == 0
+    script([reflow(false), tick(9)])
+    expect pins() == ["⠁_⠉_⠃_", "______", "______"] and hidden_characters() == 1
+    script([reflow(true), tick(9)])
+    expect pins() == ["⠁_____", "⠉⠁⠃___", "______"]
+    script([repair_cell(0, 3), tick(9)])
+    expect pins() == ["⠁_⠉⠁⠃_", "______", "______"]
   })
 }

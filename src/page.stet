@@ -50,3 +50,15 @@ pub fn Page.glyph(self, row: Size, offset: Size) -> Glyph {
   line = @lines[row]
   Glyph { dots: line.patterns[offset], source: Position { row, offset, revision: line.revision } }
 }
+
+pub fn Page.glyphs(self, row: Size) -> List<Glyph> {
+  require row < @lines.size
+
+  claim every glyph in result { @agrees_with(glyph) }
+  claim result.size == @lines[row].patterns.size
+  claim every offset, glyph in result {
+    glyph.source is some(source) and source.row == row and source.offset == offset
+  }
+
+  List.filled_by(@lines[row].patterns.size, offset => @glyph(row, offset))
+}

@@ -18,6 +18,7 @@ pub type Command =
   | tick(count: u16)
   | set_finger(Spot, Finger?)
   | set_failed(Spot, is_failed: Bool)
+  | set_reflowing(Bool)
 
 pub type Query = info | pins | status
 
@@ -65,6 +66,7 @@ fn read_request(kind: u8, edit fields: Cursor) -> Request {
 fn read_command(kind: u8, edit fields: Cursor) -> Command {
   match kind {
     'W' => :write(fields.u8(), read_line(edit fields))
+    'R' => :set_reflowing(read_flag(edit fields))
     'T' => :tick(fields.be16())
     'F' => :set_finger(read_spot(edit fields), Finger { pressed_pins: fields.u8() })
     'L' => :set_finger(read_spot(edit fields), none)

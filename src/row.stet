@@ -20,7 +20,9 @@ pub fn Row.aim(edit self, glyphs: [Glyph]) {
 
   claim @cells.size == (old @cells).size
   claim every at, cell in @cells {
-    cell.target == glyphs[at] and cell.pins == (old @cells)[at].pins
+    cell.target == glyphs[at]
+      and cell.pins == (old @cells)[at].pins
+      and cell.is_failed == (old @cells)[at].is_failed
   }
 
   for at, glyph in glyphs { @cells[at].aim(glyph) }

@@ -1,0 +1,137 @@
+// Lays the source out around failed cells. Each source row is a paragraph, which starts on its own
+// row of the display unless the text above has pushed it down.
+import ./geometry { ColumnCount }
+import ./layout { Layout }
+import ./page { Glyph, Page }
+
+pub spec fn without_blanks(glyphs: [Glyph]) -> [Glyph] { glyphs.filter(glyph => glyph.dots != 0) }
+
+// The characters of a layout, in reading order.
+pub spec fn placed_text(layout: [List<Glyph>]) -> [Glyph] {
+  layout.flat_map(glyphs => without_blanks(glyphs))
+}
+
+// The characters of the first `rows` rows of the source.
+pub spec fn source_text(page: Page, rows: Int) -> [Glyph] {
+  if not (0 < rows <= page.lines.size) { return [] }
+  source_text(page, rows - 1) + without_blanks(page.glyphs(rows - 1))
+}
+
+// `failed` says whether each cell has failed, by row and then by column.
+pub fn lay_out(page: Page, failed: [List<Bool>], columns: ColumnCount) -> Layout {
+  require failed.size == page.lines.size, every cells in failed { cells.size == columns }
+
+  claim result.size == page.lines.size
+  claim every glyphs in result { glyphs.size == columns }
+  claim every glyphs in result {
+    every glyph in glyphs { page.agrees_with(glyph) }
+  }
+
+  // A failed cell is given nothing.
+  claim every row, glyphs in result {
+    every column, glyph in glyphs {
+      if failed[row][column] { glyph.source is none }
+    }
+  }
+
+  // The characters are the source's, in order, and only the end of the text can be missing.
+  claim placed_text(result).is_prefix_of(source_text(page, page.lines.size))
+
+  var layout: Layout = []
+  for row in 0..page.lines.size {
+    invariant row <= layout.size <= failed.size
+    invariant placed_text(layout) == source_text(page, row)
+
+    text = page.glyphs(row)
+    var next: Size = 0
+
+    // An empty source row takes a row of the display only if no other text has run onto it.
+    while next < text.size or layout.size <= row {
+      invariant next <= text.size and row <= layout.size <= failed.size
+      invariant placed_text(layout) == source_text(page, row) + without_blanks(text[..next])
+
+      if layout.size == failed.size {
+        prove text == text[..next] + text[next..]
+        proof source_text_grows(page, row + 1, page.lines.size)
+        return layout
+      }
+
+      room_below = if failed.get(layout.size + 1) is some(below) { longest_run(below) } else { 0 }
+      layout.push(fill_row(text, edit next, failed[layout.size], room_below))
+    }
+  }
+
+  layout
+}
+
+// Fills one row with the text from `next` on, and moves `next` to where the row below starts.
+fn fill_row(text: [Glyph], edit next: Size, failed: [Bool], room_below: Int) -> List<Glyph> {
+  require next <= text.size
+
+  claim result.size == failed.size and old next <= next <= text.size
+  claim every column, glyph in result {
+    glyph == Glyph {} or (not failed[column] and text.has(glyph))
+  }
+
+  claim without_blanks(text[..next]) == without_blanks(text[..old next]) + without_blanks(result)
+
+  var glyphs = List<Glyph>()
+  for column, is_failed in failed {
+    invariant glyphs.size == column and old next <= next <= text.size
+    invariant without_blanks(text[..next])
+      == without_blanks(text[..old next]) + without_blanks(glyphs)
+
+    if is_failed
+        or next == text.size
+        or waits_for_room(word_size_at(text, next), failed[column..], room_below) {
+      glyphs.push(Glyph {})
+    } else {
+      glyphs.push(text[next])
+      next += 1
+    }
+  }
+
+  // The end of the row already separates two words.
+  while next < text.size and text[next].is_blank() {
+    invariant old next <= next <= text.size
+    invariant without_blanks(text[..next])
+      == without_blanks(text[..old next]) + without_blanks(glyphs)
+
+    next += 1
+  }
+
+  glyphs
+}
+
+// The size of the word that starts at `at`, or 0 if none does.
+fn word_size_at(text: [Glyph], at: Size) -> Size {
+  if at > 0 and not text[at - 1].is_blank() { return 0 }
+  text[at..].find_where(glyph => glyph.is_blank()) else (text.size - at)
+}
+
+// Whether a word should pass over the first of these cells, to stay whole further on. It looks no
+// further than the row below, so that one long word can't leave most of the display empty.
+fn waits_for_room(word_size: Size, failed: [Bool], room_below: Int) -> Bool {
+  room_here = failed.find(true) else failed.size
+  room_here < word_size and word_size <= max(longest_run(failed), room_below)
+}
+
+// The most working cells that are side by side.
+fn longest_run(failed: [Bool]) -> Int {
+  var longest = 0, run = 0
+  for is_failed in failed {
+    run = if is_failed { 0 } else { run + 1 }
+    longest = max(longest, run)
+  }
+
+  longest
+}
+
+proof fn source_text_grows(page: Page, fewer: Int, more: Int) {
+  require 0 <= fewer <= more <= page.lines.size
+  decreases more
+
+  claim source_text(page, fewer).is_prefix_of(source_text(page, more))
+
+  if fewer < more { source_text_grows(page, fewer, more - 1) }
+}

@@ -1,0 +1,67 @@
+import ./layout
+import ./page { Line }
+
+// Letters stand for themselves as dot patterns, and a space is a blank.
+fn page_of(rows: [Str]) -> Page {
+  var page = Page(rows.size)
+  for row, text in rows {
+    page.write(row, Line { revision: 1, patterns: text.replace(" ", "\0").into_bytes() })
+  }
+
+  page
+}
+
+// In `damage` and the result, # is a failed cell. In the result, a dot is padding.
+fn reflowed(rows: [Str], damage: [Str]) -> List<Text> {
+  failed = damage.map(cells => cells.bytes.map(cell => cell == '#'))
+  var pictures = List<Text>()
+  for row, glyphs in lay_out(page_of(rows), failed, damage[0].size) {
+    var picture = copy damage[row].bytes
+    for column, glyph in glyphs {
+      if glyph.source is not none {
+        picture[column] = if glyph.is_blank() { ' ' } else { glyph.dots }
+      }
+    }
+
+    pictures.push(picture.utf8_lossy())
+  }
+
+  pictures
+}
+
+test "a word moves past a failed cell, or down a row, to stay whole" {
+  expect reflowed(["a cat"], ["...#...."]) == ["a .#cat."]
+  expect reflowed(["a horse", ""], ["...#....", "........"]) == ["a .#....", "horse..."]
+}
+
+test "a word that fits on neither row is split where it stands" {
+  expect reflowed(["a horse", "", ""], ["...#..", "..#...", "......"])
+    == ["a h#or", "se#...", "......"]
+}
+
+test "blanks are dropped where a row wraps, and kept elsewhere" {
+  expect reflowed([" a b   c  d", ""], ["....", "...."]) == [" a b", "c  d"]
+  expect reflowed(["ab cd"], ["..#..."]) == ["ab# cd"]
+}
+
+test "overflow pushes rows down, until an empty one takes it up" {
+  working: List<Str> = ["...", "...", "...", "..."]
+  expect reflowed(["ab cd", "e", "", "f"], working) == ["ab ", "cd.", "e..", "f.."]
+  expect reflowed(["ab cd", "e", " ", "f"], working) == ["ab ", "cd.", "e..", " .."]
+}
+
+test "a row whose cells have all failed is passed over" {
+  expect reflowed(["ab", "c", ""], ["##", "..", ".."]) == ["##", "ab", "c."]
+  expect reflowed(["ab", "c"], ["##", "##"]) == ["##", "##"]
+}
+
+type ShortRow = List<Bool> where it.size <= 6
+
+test "text that fits on a healthy display stays where it was written" (rows: [ShortRow; 3]) {
+  var page = Page(3)
+  for row, marks in rows {
+    page.write(row, Line { revision: 1, patterns: marks.map(mark => if mark { u8(1) } else { 0 }) })
+  }
+
+  expect lay_out(page, List.filled(3, List.filled(6, false)), 6) == layout.fixed(page, 6)
+}

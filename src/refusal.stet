@@ -1,7 +1,9 @@
 // Why a request was refused, and the code that's sent for it. A refused request changes nothing.
-pub table Refusal | code: u8 {
-  malformed       | 1
-  out_of_range    | 2
-  superseded      | 3
-  not_manual      | 4
+pub table Refusal  | code: u8 {
+  malformed        | 1
+  out_of_range     | 2
+  superseded       | 3
+  not_manual       | 4
+  key_already_down | 5
+  key_not_down     | 6
 }

@@ -1,9 +1,11 @@
 // The one device that all connections share, and what each request does to it. A change runs on a
 // draft, so one that's refused leaves the device as it was.
-import shared_state { SharedState }
+import shared_state { SharedState, Visitor }
 import tasks
 import ./display { Display }
 import ./geometry { ColumnCount, RowCount }
+import ./journal { Journal, Notice }
+import ./keyboard { Keyboard }
 import ./protocol { Command, Query, Reply, Status }
 import ./refusal { Refusal }
 
@@ -17,29 +19,51 @@ pub type TickLength = Duration where it >= 1ms, "has to be at least 1ms"
 // What makes ticks pass: a timer, or callers' requests.
 pub type Pace = timed(TickLength) | manual
 
-pub type Device { display: Display, power: Power, pace: Pace }
+pub type Device {
+  display: Display,
+  power: Power,
+  pace: Pace,
+  keyboard: Keyboard = Keyboard(),
+  journal: Journal = Journal(),
+}
+
+fn Device.visit_tables(edit self, edit visitor: Visitor) { @journal.visit_tables(edit visitor) }
 
 const device_changed = tasks.Notify.new()
+pub const chord_ended = tasks.Notify.new()
 
 pub fn new(rows: RowCount, columns: ColumnCount, power: Power, pace: Pace) -> SharedState<Device> {
-  shared_state.new(Device { display: Display(rows, columns), power, pace })
+  shared_state.new(Device { display: Display(rows, columns), power, pace }, Device.visit_tables)
 }
 
 // ## Commands
 
 pub fn carry_out(command: Command) fails Refusal {
   shared_state.change(Shared, (device, tx) => {
+    chords_before = device.journal.next_number
     device.apply(command)
+    if device.journal.next_number > chords_before { tx.wake_all(chord_ended) }
     tx.wake_all(device_changed)
   })
 }
 
 fn Device.apply(edit self, command: Command) fails Refusal {
+  // A chord is recorded when the last key comes up, once, and at no other time.
+  claim if not (old @keyboard.down).is_empty() and @keyboard.down.is_empty() {
+    @journal.next_number == old @journal.next_number + 1
+      and @journal.chords.get(old @journal.next_number) == old @keyboard.chord
+  } else {
+    identical(@journal, old @journal)
+  }
+
   match command {
     :write(row, line) => @display.write(row, line)
     :set_finger(spot, finger) => @display.set_finger(spot, finger)
     :set_failed(spot, is_failed) => @display.set_failed(spot, is_failed)
     :set_reflowing(is_reflowing) => @display.set_reflowing(is_reflowing)
+    :press(key) => @keyboard.press(key)
+    :release(key) => if @keyboard.release(key) is some(chord) { @journal.record(chord) }
+    :release_all => if @keyboard.release_all() is some(chord) { @journal.record(chord) }
     :tick(count) => {
       // Beside a timer, these ticks would take the display over its power limit.
       if @pace is not :manual { fail Refusal.not_manual }
@@ -82,4 +106,19 @@ fn Device.status(self) -> Status {
     hidden_characters: @display.hidden_count(),
     revisions: @display.page.lines.map(line => line.revision),
   }
+}
+
+// ## Listeners
+
+pub fn next_chord_number() -> Size {
+  shared_state.read(Shared, device => device.journal.next_number)
+}
+
+// Returns what's next for a listener at `place`, along with its place after that.
+pub fn notice_at(place: Size) -> (Notice, Size)? {
+  shared_state.read(Shared, device => {
+    var next_place = place
+    notice = device.journal.next_notice(edit next_place) else return none
+    (notice, next_place)
+  })
 }

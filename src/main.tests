@@ -1,7 +1,7 @@
 // These tests run the real main on a simulated network and clock. They spell out the protocol's
 // bytes, and share no code with the server's own encoder.
 import tasks
-import server/scenarios { checkpoint, send_sigterm, wait, write_bytes }
+import server/scenarios { checkpoint, close, send_sigterm, wait, write_bytes }
 
 with scenarios
 
@@ -69,6 +69,8 @@ const malformed = "x\0\x01\x01"
 const out_of_range = "x\0\x01\x02"
 const superseded = "x\0\x01\x03"
 const not_manual = "x\0\x01\x04"
+const key_already_down = "x\0\x01\x05"
+const key_not_down = "x\0\x01\x06"
 
 // ## Frames and connections
 
@@ -96,9 +98,10 @@ test "a frame that's malformed or too large closes the connection" {
   })
 }
 
-test "a shutdown doesn't wait for an idle client or for the timer" {
+test "a shutdown doesn't wait for an idle client, a listener or the timer" {
   with_timed_display(() => {
     expect send("a", write(0, 1, [each(0, 0xff)])) == done
+    expect send("b", listen_from(0)) == listening(0)
     since = checkpoint()
     send_sigterm()
     expect since.exit_codes() == [0]
@@ -254,5 +257,85 @@ test "text is reflowed whenever a cell fails or is repaired, or reflowing is swi
     expect pins() == ["⠁_____", "⠉⠁⠃___", "______"]
     script([repair_cell(0, 3), tick(9)])
     expect pins() == ["⠁_⠉⠁⠃_", "______", "______"]
+  })
+}
+
+// ## Chords
+
+fn press(key: [u8]) -> List<u8> { frame('D', key) }
+
+fn release(key: [u8]) -> List<u8> { frame('U', key) }
+
+fn listen_from(number: u64) -> List<u8> { frame('E', number.be_bytes()) }
+
+fn listening(number: u64) -> List<u8> { frame('e', number.be_bytes()) }
+
+fn chord(number: u64, keys: u16) -> List<u8> {
+  frame('c', concat([number.be_bytes(), keys.be_bytes()]))
+}
+
+test "a chord reaches each listener once, when its last key comes up" {
+  with_display(() => {
+    for name in ["a", "b"] { expect send(name, frame('E', [])) == listening(0) }
+
+    script([press([0]), press([8]), release([0])])
+    expect send("a", []).is_empty()
+    script([release([8])])
+    for name in ["a", "b"] { expect send(name, []) == chord(0, 0x101) }
+
+    // A silent connection times out, unless it's listening.
+    wait(5m)
+    expect write_bytes("script", [], 1s).is_closed()
+    close("script")
+    script([press([1]), release([1])])
+    expect send("a", []) == chord(1, 2)
+  })
+}
+
+test "a repeated press or release makes no second chord" {
+  with_display(() => {
+    expect send("a", concat([listen_from(0), press([0]), press([0]), release([0]), release([0])]))
+      == concat([listening(0), done, key_already_down, done, chord(0, 1), key_not_down])
+  })
+}
+
+test "a listener that reconnects carries on from the number that it asks for" {
+  with_display(() => {
+    script([press([0]), release([0])])
+    expect send("a", listen_from(0)) == listening(0) + chord(0, 1)
+    close("a")
+    script([press([1]), release([1]), press([2]), release([2])])
+    expect send("a", listen_from(1)) == listening(1) + chord(1, 2) + chord(2, 4)
+    expect send("new", frame('E', [])) == listening(3)
+    expect send("new", listen_from(each(4, u64.max_value()))) == out_of_range
+  })
+}
+
+test "a listener that's halfway through a frame still gets chords" {
+  with_display(() => {
+    expect send("a", concat([listen_from(0), "T\0"])) == listening(0)
+    script([press([0]), release([0])])
+    expect send("a", []) == chord(0, 1)
+    expect send("a", [2, 0, 1]) == done
+  })
+}
+
+test "keys that a lost script left down can all be released" {
+  with_display(() => {
+    script([press([0]), press([1])])
+    close("script")
+    script([frame('A', []), frame('A', [])])
+    expect send("a", listen_from(0)) == listening(0) + chord(0, 3)
+  })
+}
+
+test "callers that release a chord's keys at once end it once" {
+  with_display(() => {
+    expect send("a", listen_from(0)) == listening(0)
+    script([press([0]), press([1])])
+    replies =
+      simulate(only: [], () => tasks.map_index(4, i => send("client-{i}", release([u8(i % 2)]))))
+    expect replies.count(reply => reply == done) == 2
+    expect send("a", []) == chord(0, 3)
   })
 }

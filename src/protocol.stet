@@ -3,6 +3,8 @@
 import cursor { Cursor }
 import ./cell { Finger }
 import ./geometry { Spot, max_cells }
+import ./journal { Notice }
+import ./keyboard { Chord, KeyNumber }
 import ./page { Line, Patterns }
 import ./refusal { Refusal }
 
@@ -11,7 +13,7 @@ pub const header_size = 3
 // The largest request is a write, which has a row and a revision before its patterns.
 pub const max_payload_size = 5 + max_cells
 
-pub type Request = command(Command) | query(Query)
+pub type Request = command(Command) | query(Query) | listen(first_number: u64?)
 
 pub type Command =
   | write(row: Size, line: Line)
@@ -19,6 +21,9 @@ pub type Command =
   | set_finger(Spot, Finger?)
   | set_failed(Spot, is_failed: Bool)
   | set_reflowing(Bool)
+  | press(KeyNumber)
+  | release(KeyNumber)
+  | release_all
 
 pub type Query = info | pins | status
 
@@ -28,6 +33,7 @@ pub type Reply =
   | info(rows: Int, columns: Int, power: u16)
   | pins(List<u8>)
   | status(Status)
+  | listening(first_number: Size)
 
 pub data Status {
   moving_pins: Int,        // pins that are only waiting for power
@@ -59,6 +65,7 @@ fn read_request(kind: u8, edit fields: Cursor) -> Request {
     'I' => :query(:info)
     'P' => :query(:pins)
     'S' => :query(:status)
+    'E' => :listen(if fields.is_at_end() { none } else { fields.be64() })
     else => :command(read_command(kind, edit fields))
   }
 }
@@ -67,6 +74,9 @@ fn read_command(kind: u8, edit fields: Cursor) -> Command {
   match kind {
     'W' => :write(fields.u8(), read_line(edit fields))
     'R' => :set_reflowing(read_flag(edit fields))
+    'D' => :press(read_key(edit fields))
+    'U' => :release(read_key(edit fields))
+    'A' => :release_all
     'T' => :tick(fields.be16())
     'F' => :set_finger(read_spot(edit fields), Finger { pressed_pins: fields.u8() })
     'L' => :set_finger(read_spot(edit fields), none)
@@ -76,6 +86,10 @@ fn read_command(kind: u8, edit fields: Cursor) -> Command {
 }
 
 fn read_spot(edit fields: Cursor) -> Spot { Spot { row: fields.u8(), column: fields.u8() } }
+
+fn read_key(edit fields: Cursor) -> KeyNumber {
+  KeyNumber.of(fields.u8()) else fail Refusal.malformed
+}
 
 fn read_flag(edit fields: Cursor) -> Bool {
   match fields.u8() {
@@ -91,7 +105,7 @@ fn read_line(edit fields: Cursor) -> Line {
   Line { revision, patterns }
 }
 
-// ## Replies
+// ## Replies and notices
 
 pub fn encode(reply: Reply) -> List<u8> {
   match reply {
@@ -100,6 +114,7 @@ pub fn encode(reply: Reply) -> List<u8> {
     :info(rows, columns, power) => framed('i', concat([[u8(rows), u8(columns)], power.be_bytes()]))
     :pins(pins) => framed('p', pins)
     :status(status) => framed('s', status_payload(status))
+    :listening(first_number) => framed('e', u64(first_number).be_bytes())
   }
 }
 
@@ -110,6 +125,20 @@ fn status_payload(status: Status) -> List<u8> {
   payload.put_be32(u32(status.hidden_characters))
   for revision in status.revisions { payload.put_be32(revision) }
 
+  payload
+}
+
+pub fn encode_notice(notice: Notice) -> List<u8> {
+  match notice {
+    :chord(number, chord) => framed('c', chord_payload(number, chord))
+    :lost(count) => framed('l', u64(count).be_bytes())
+  }
+}
+
+fn chord_payload(number: Size, chord: Chord) -> List<u8> {
+  var payload = List<u8>()
+  payload.put_be64(u64(number))
+  payload.put_be16(chord.keys)
   payload
 }
 

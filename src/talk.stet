@@ -1,4 +1,4 @@
-// Handles one connection: it answers each request in turn.
+// Handles one connection: it answers each request in turn, and pushes chords if it was asked to.
 import tasks
 import server/listener
 import ./device
@@ -12,7 +12,9 @@ pub const options: listener.Options = listener.Options {
 }
 
 pub fn handle_connection(edit connection: listener.Connection) fails listener.EndReason {
+  var place: Size? = none  // the number of the next chord to send, once the client is listening
   loop {
+    if edit place is some(number) { send_chords(edit connection, edit number) }
     connection.mark_idle()  // A shutdown doesn't wait for a connection that is between requests.
     next = take_request(edit connection) catch refusal {
       // A bad frame closes the connection, since the client may be speaking some other protocol.
@@ -20,11 +22,25 @@ pub fn handle_connection(edit connection: listener.Connection) fails listener.En
     }
 
     if next is some(request) {
-      reply = respond(request) catch refusal { :refused(refusal) }
+      reply = respond(request, edit place) catch refusal { :refused(refusal) }
       connection.send(protocol.encode(reply))
+    } else if place is some(number) {
+      // A listener may stay silent. TCP keepalive drops a dead one.
+      _ = connection.wait_for_more_input_or(
+        device.chord_ended,
+        forever,
+        () => device.next_chord_number() > number,
+      )
     } else {
       connection.fill_buffer()
     }
+  }
+}
+
+fn send_chords(edit connection: listener.Connection, edit place: Size) fails listener.EndReason {
+  while device.notice_at(place) is some((notice, next_place)) {
+    connection.send(protocol.encode_notice(notice))
+    place = next_place
   }
 }
 
@@ -36,12 +52,19 @@ fn take_request(edit connection: listener.Connection) -> Request? fails Refusal 
   request
 }
 
-fn respond(request: Request) -> Reply fails Refusal {
+fn respond(request: Request, edit place: Size?) -> Reply fails Refusal {
   match request {
     :query(query) => device.answer(query)
     :command(command) => {
       device.carry_out(command)
       :done
+    }
+    :listen(wanted) => {
+      next_number = u64(device.next_chord_number())
+      first_number = wanted else next_number
+      if first_number > next_number { fail Refusal.out_of_range }
+      place = Size(first_number)
+      :listening(Size(first_number))
     }
   }
 }

@@ -1,5 +1,5 @@
 // One braille cell: its eight pins, and the character that they're moving toward.
-import ./page { Glyph }
+import ./page { Glyph, Position }
 
 // A finger that rests on a cell. A light touch presses on no pins.
 pub data Finger { pressed_pins: u8 }
@@ -8,11 +8,29 @@ pub data Finger { pressed_pins: u8 }
 pub type Cell {
   pub readonly pins: u8 = 0,  // the ones that are up
   pub readonly target: Glyph = Glyph {},
+  pub readonly shown: Glyph = Glyph {},  // the last target that the pins formed in full
   pub readonly finger: Finger? = none,
   pub readonly is_failed: Bool = false,  // A failed cell's pins are stuck where they were.
 }
+  claim if @pins == @target.dots { @shown == @target }
+
+pub table Condition | code: u8 {
+  settled           | 0
+  changing          | 1
+  failed            | 2
+}
 
 pub fn Cell.new() -> Cell { Cell {} }
+
+pub fn Cell.condition(self) -> Condition {
+  if @is_failed { :failed } else if @pins == @target.dots { :settled } else { :changing }
+}
+
+// Where the reader takes this cell to be in the source. A target that's still forming can't have
+// been read yet. A failed cell never forms its target, but still stands in that character's place.
+pub fn Cell.source(self) -> Position? {
+  if @is_failed { @target.source } else { @shown.source }
+}
 
 // The pins that have yet to move. The display doesn't try those of a failed cell.
 fn Cell.pending_pins(self) -> u8 {
@@ -42,7 +60,12 @@ pub fn Cell.movable_count(self) -> Int {
 }
 
 // There's no queue of moves, so whatever the last target had left to do is forgotten.
-pub fn Cell.aim(edit self, target: Glyph) { @target = target }
+pub fn Cell.aim(edit self, target: Glyph) {
+  claim @shown == if @pins == target.dots { target } else { old @shown }
+
+  @target = target
+  if @pins == target.dots { @shown = target }
+}
 
 pub fn Cell.set_finger(edit self, finger: Finger?) { @finger = finger }
 
@@ -63,9 +86,11 @@ pub fn Cell.drive(edit self, power: Size) -> Size {
   claim @movable_count() == old @movable_count() - result
   claim only_advanced(old self, self)
   claim if result == 0 { self == old self }
+  claim @shown == if @pins == @target.dots { @target } else { old @shown }
 
   moving = lowest_pins(@movable_pins(), u8(min(power, 8)))
   @pins ^= moving
+  if @pins == @target.dots { @shown = @target }
   moving.count_ones()
 }
 

@@ -61,7 +61,8 @@ fn Device.apply(edit self, command: Command) fails Refusal {
     :set_finger(spot, finger) => @display.set_finger(spot, finger)
     :set_failed(spot, is_failed) => @display.set_failed(spot, is_failed)
     :set_reflowing(is_reflowing) => @display.set_reflowing(is_reflowing)
-    :press(key) => @keyboard.press(key)
+    :press(:numbered(number)) => @keyboard.press(number)
+    :press(:cursor(spot)) => @keyboard.press_cursor(@display.cursor_request(spot))
     :release(key) => if @keyboard.release(key) is some(chord) { @journal.record(chord) }
     :release_all => if @keyboard.release_all() is some(chord) { @journal.record(chord) }
     :tick(count) => {

@@ -1,8 +1,8 @@
 // The display: the source text, and the cells that it's laid out on.
-import ./cell { Finger }
+import ./cell { Cell, Condition, Finger }
 import ./geometry { ColumnCount, RowCount, Spot }
 import ./layout
-import ./page { Line, Page }
+import ./page { Glyph, Line, Page, Position }
 import ./reflow
 import ./refusal { Refusal }
 import ./row { Row, row_only_advanced }
@@ -128,6 +128,40 @@ fn distance_to_nearest(is_touched: [Bool], at: Size) -> Int? {
   }
 
   nearest
+}
+
+// ## Cursor keys
+
+// What was above a cursor key when it went down.
+pub data CursorRequest { spot: Spot, condition: Condition, source: Position? }
+
+pub fn Display.cursor_request(self, spot: Spot) -> CursorRequest fails Refusal {
+  claim succeeds == (spot.row < @rows.size and spot.column < @columns)
+  claim if succeeds {
+    result.spot == spot and describes(result, @rows[spot.row].cells[spot.column])
+  }
+
+  // The reader isn't sent to some other character: what's at that position is what they can feel.
+  claim if succeeds and result.condition is :settled {
+    @page.agrees_with(Glyph {
+      dots: @rows[spot.row].cells[spot.column].pins,
+      source: result.source,
+    })
+  }
+
+  @check_spot(spot)
+  above = @rows[spot.row].cells[spot.column]
+  CursorRequest { spot, condition: above.condition(), source: above.source() }
+}
+
+pub spec fn describes(request: CursorRequest, above: Cell) -> Bool {
+  if above.is_failed {
+    request.condition is :failed and request.source == above.target.source
+  } else if above.pins == above.target.dots {
+    request.condition is :settled and request.source == above.target.source
+  } else {
+    request.condition is :changing and request.source == above.shown.source
+  }
 }
 
 // ## Pins

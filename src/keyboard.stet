@@ -1,15 +1,23 @@
 // Turns overlapping key presses into chords. A chord starts when a key goes down, takes in each key
 // that's pressed while any is down, and ends when the last comes up.
+import ./display { CursorRequest }
+import ./geometry { Spot, max_columns }
 import ./refusal { Refusal }
+
+// The most cursor keys in one chord. That's enough to slide a finger along the widest row.
+const max_cursor_keys = max_columns
 
 // Keys 0 to 7 are dots 1 to 8, key 8 is space, and the rest are function keys.
 pub type KeyNumber = u8 where it < 16
 
-// Bit n of `keys` is key n.
-pub data Chord { keys: u16 = 0 }
+// There's a cursor key below each cell.
+pub type KeyId = numbered(KeyNumber) | cursor(Spot)
+
+// Bit n of `keys` is key n. The cursor keys are in the order that they first went down.
+pub data Chord { keys: u16 = 0, cursors: List<CursorRequest> = [] }
 
 pub type Keyboard {
-  pub readonly down: Set<KeyNumber> = Set(),
+  pub readonly down: Set<KeyId> = Set(),
   pub readonly chord: Chord = Chord {},  // what's been pressed so far
 }
   // Nothing is left over from one chord for the next.
@@ -17,20 +25,42 @@ pub type Keyboard {
 
 pub fn Keyboard.new() -> Keyboard { Keyboard {} }
 
-pub fn Keyboard.press(edit self, key: KeyNumber) fails Refusal {
-  claim succeeds == not (old @down).has(key)
+pub fn Keyboard.press(edit self, number: KeyNumber) fails Refusal {
+  claim succeeds == not (old @down).has(:numbered(number))
+  claim if succeeds { @down.has(:numbered(number)) }
   claim if succeeds {
-    @down.has(key) and @chord.keys == (old @chord.keys | (u16(1) << key))
+    @chord == Chord { ..old @chord, keys: old @chord.keys | (u16(1) << number) }
   }
 
-  if not @down.add(key) { fail Refusal.key_already_down }
-  @chord.keys |= u16(1) << key
+  if not @down.add(:numbered(number)) { fail Refusal.key_already_down }
+  @chord.keys |= u16(1) << number
+}
+
+pub fn Keyboard.press_cursor(edit self, request: CursorRequest) fails Refusal {
+  spec was_in_chord = (old @chord.cursors).any(other => other.spot == request.spot)
+
+  claim if succeeds { @down.has(:cursor(request.spot)) }
+  claim @chord.keys == old @chord.keys
+  claim @chord.cursors
+    == if succeeds and not was_in_chord {
+      old @chord.cursors + [request]
+    } else {
+      old @chord.cursors
+    }
+
+  if @down.has(:cursor(request.spot)) { fail Refusal.key_already_down }
+  if not @chord.cursors.any(other => other.spot == request.spot) {
+    if @chord.cursors.size >= max_cursor_keys { fail Refusal.too_many_keys }
+    @chord.cursors.push(request)
+  }
+
+  @down.add(:cursor(request.spot))
 }
 
 // Returns the chord, if this ends it.
-pub fn Keyboard.release(edit self, key: KeyNumber) -> Chord? fails Refusal {
+pub fn Keyboard.release(edit self, key: KeyId) -> Chord? fails Refusal {
   claim succeeds == (old @down).has(key)
-  claim every other: KeyNumber {
+  claim every other: KeyId {
     @down.has(other) == ((old @down).has(other) and other != key)
   }
 
@@ -57,10 +87,25 @@ test "keys that roll into each other make one chord, though they're never all do
   var keyboard = Keyboard()
   keyboard.press(0)
   keyboard.press(1)
-  expect keyboard.release(0) is none
+  expect keyboard.release(:numbered(0)) is none
   keyboard.press(15)
-  expect keyboard.release(1) is none
-  expect keyboard.release(15) == Chord { keys: 0x8003 }
-  expect keyboard.release(15) fails :key_not_down
+  expect keyboard.release(:numbered(1)) is none
+  expect keyboard.release(:numbered(15)) == Chord { keys: 0x8003 }
+  expect keyboard.release(:numbered(15)) fails :key_not_down
   expect keyboard.release_all() is none
+}
+
+test "a cursor key that doesn't fit in the chord is refused, and isn't left down" {
+  var keyboard = Keyboard()
+  requests = List.filled_by(max_cursor_keys + 1, column => CursorRequest {
+    spot: Spot { row: 0, column: u8(column) },
+    condition: :settled,
+    source: none,
+  })
+
+  for request in requests[..max_cursor_keys] { keyboard.press_cursor(request) }
+
+  expect keyboard.press_cursor(requests[max_cursor_keys]) fails :too_many_keys
+  expect keyboard.down.size == max_cursor_keys
+  expect keyboard.release_all() == Chord { cursors: requests[..max_cursor_keys] }
 }

@@ -89,6 +89,7 @@ test "a frame that's malformed or too large closes the connection" {
       frame('?', []),
       frame('W', [0, 0]),
       frame('P', [0]),
+      frame('D', [16]),
       frame('B', [0, 0, 2]),
       write(0, 1, List.filled(4097, u8(1))),
     )
@@ -270,8 +271,8 @@ fn listen_from(number: u64) -> List<u8> { frame('E', number.be_bytes()) }
 
 fn listening(number: u64) -> List<u8> { frame('e', number.be_bytes()) }
 
-fn chord(number: u64, keys: u16) -> List<u8> {
-  frame('c', concat([number.be_bytes(), keys.be_bytes()]))
+fn chord(number: u64, keys: u16, cursors: [u8] = []) -> List<u8> {
+  frame('c', concat([number.be_bytes(), keys.be_bytes(), cursors]))
 }
 
 test "a chord reaches each listener once, when its last key comes up" {
@@ -337,5 +338,61 @@ test "callers that release a chord's keys at once end it once" {
       simulate(only: [], () => tasks.map_index(4, i => send("client-{i}", release([u8(i % 2)]))))
     expect replies.count(reply => reply == done) == 2
     expect send("a", []) == chord(0, 3)
+  })
+}
+
+// ## Cursor keys
+
+const settled = 0
+const changing = 1
+const failed = 2
+const nowhere: List<u8> = [255, 0, 0, 0, 0, 0, 0]
+
+fn source(row: u8, offset: u16, revision: u32) -> List<u8> {
+  concat([[row], offset.be_bytes(), revision.be_bytes()])
+}
+
+// Taps a cursor key, and returns the condition and the source position that are reported.
+fn tap(row: u8, column: u8) -> (u8, List<u8>) {
+  _ = send("listener", frame('E', []))
+  script([press([row, column]), release([row, column])])
+  notice = send("listener", [])
+  expect notice[..3] == ['c', 0, 20] and notice[11..15] == [0, 0, row, column]
+  (notice[15], notice[16..])
+}
+
+test "a cursor key reports where a reflowed character came from" {
+  with_display(() => {
+    script([write(0, 7, [1, 0, 9, 1, 3]), write(1, 8, [5, 5]), break_cell(0, 3), tick(9)])
+    expect tap(0, 4) == (settled, source(0, 4, 7))
+    expect tap(0, 3) == (failed, source(0, 3, 7))
+    script([reflow(true), tick(9)])
+    expect tap(1, 2) == (settled, source(0, 4, 7))
+    expect tap(2, 1) == (settled, source(1, 1, 8))
+    expect tap(0, 1) == (settled, source(0, 1, 7))
+    expect tap(0, 3) == (failed, nowhere)
+    expect tap(0, 4) == (settled, nowhere)
+    expect send("a", press([3, 0])) == out_of_range
+  })
+}
+
+test "a cursor key reports the old character until the new one has formed" {
+  with_display(() => {
+    script([write(0, 1, [1, 1]), tick(1), write(0, 2, [0xff, 1])])
+    expect tap(0, 0) == (changing, source(0, 0, 1))
+    expect tap(0, 1) == (settled, source(0, 1, 2))
+    script([tick(1)])
+    expect tap(0, 0) == (changing, source(0, 0, 1))
+    script([tick(1)])
+    expect tap(0, 0) == (settled, source(0, 0, 2))
+  })
+}
+
+test "cursor keys join a chord with what was above them when they first went down" {
+  with_display(() => {
+    script([write(0, 1, [1, 1]), tick(1), press([8]), press([0, 1]), release([0, 1])])
+    script([write(0, 2, [2, 2]), tick(1), press([0, 0]), press([0, 1]), frame('A', [])])
+    cursors = concat([[0, 1, settled], source(0, 1, 1), [0, 0, settled], source(0, 0, 2)])
+    expect send("a", listen_from(0)) == listening(0) + chord(0, 0x100, cursors)
   })
 }

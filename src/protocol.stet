@@ -4,8 +4,8 @@ import cursor { Cursor }
 import ./cell { Finger }
 import ./geometry { Spot, max_cells }
 import ./journal { Notice }
-import ./keyboard { Chord, KeyNumber }
-import ./page { Line, Patterns }
+import ./keyboard { Chord, KeyId, KeyNumber }
+import ./page { Line, Patterns, Position }
 import ./refusal { Refusal }
 
 pub const header_size = 3
@@ -21,8 +21,8 @@ pub type Command =
   | set_finger(Spot, Finger?)
   | set_failed(Spot, is_failed: Bool)
   | set_reflowing(Bool)
-  | press(KeyNumber)
-  | release(KeyNumber)
+  | press(KeyId)
+  | release(KeyId)
   | release_all
 
 pub type Query = info | pins | status
@@ -87,8 +87,10 @@ fn read_command(kind: u8, edit fields: Cursor) -> Command {
 
 fn read_spot(edit fields: Cursor) -> Spot { Spot { row: fields.u8(), column: fields.u8() } }
 
-fn read_key(edit fields: Cursor) -> KeyNumber {
-  KeyNumber.of(fields.u8()) else fail Refusal.malformed
+// A cursor key takes two bytes, and any other key one.
+fn read_key(edit fields: Cursor) -> KeyId {
+  if fields.remaining() == 2 { return :cursor(read_spot(edit fields)) }
+  :numbered(KeyNumber.of(fields.u8()) else fail Refusal.malformed)
 }
 
 fn read_flag(edit fields: Cursor) -> Bool {
@@ -135,10 +137,20 @@ pub fn encode_notice(notice: Notice) -> List<u8> {
   }
 }
 
+// What's sent for a cell that has no place in the source.
+const no_source = Position { row: 255, offset: 0, revision: 0 }
+
 fn chord_payload(number: Size, chord: Chord) -> List<u8> {
   var payload = List<u8>()
   payload.put_be64(u64(number))
   payload.put_be16(chord.keys)
+  for request in chord.cursors {
+    source = request.source else no_source
+    payload.extend([request.spot.row, request.spot.column, request.condition.code, u8(source.row)])
+    payload.put_be16(u16(source.offset))
+    payload.put_be32(source.revision)
+  }
+
   payload
 }
 

@@ -6,4 +6,5 @@ pub table Refusal  | code: u8 {
   not_manual       | 4
   key_already_down | 5
   key_not_down     | 6
+  too_many_keys    | 7
 }

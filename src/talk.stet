@@ -24,6 +24,10 @@ pub fn handle_connection(edit connection: listener.Connection) fails listener.En
     if next is some(request) {
       reply = respond(request, edit place) catch refusal { :refused(refusal) }
       connection.send(protocol.encode(reply))
+      connection.mark_idle()
+
+      // Take turns, or a long script would hold up the timer and the other clients.
+      if tasks.sleep(0s) is not :woke { fail :draining }
     } else if place is some(number) {
       // A listener may stay silent. TCP keepalive drops a dead one.
       _ = connection.wait_for_more_input_or(

@@ -1,4 +1,5 @@
-// Checks the built server for what a simulation can't show: real sockets and many clients.
+// Checks the built server for what a simulation can't show: the largest sizes, many clients, and
+// work that takes real time.
 //
 // It's run with the program's path in PROGRAM and a free port in PORT.
 import exec
@@ -6,22 +7,124 @@ import net
 import settings
 import unix
 
+type Client { socket: net.Conn, unread: List<u8> = [] }
+
+fn Client.new(port: net.Port) -> Client { Client { socket: net.connect("127.0.0.1", port) } }
+
+fn Client.read(edit self, size: Size) -> List<u8> {
+  while @unread.size < size {
+    @unread.extend(@socket.next() else panic("the server hung up"))
+  }
+
+  rest = @unread.split_off(size)
+  replace(edit @unread, rest)
+}
+
+fn Client.read_frame(edit self) -> List<u8> {
+  header = @read(3)
+  header + @read(header.be16(1) else panic("a header has a size"))
+}
+
+fn Client.ask(edit self, request: [u8]) -> List<u8> {
+  @socket.add(request)
+  @read_frame()
+}
+
+fn Client.script(edit self, commands: [List<u8>]) {
+  @socket.add(commands.join([]))
+  if @read(3 * commands.size) != "o\0\0".repeat(commands.size) { panic("a command was refused") }
+}
+
+fn frame(kind: u8, payload: [u8]) -> List<u8> {
+  concat([[kind], u16(payload.size).be_bytes(), payload])
+}
+
+fn write(row: Int, revision: Int, patterns: [u8]) -> List<u8> {
+  frame('W', concat([[u8(row)], u32(revision).be_bytes(), patterns]))
+}
+
+fn check_one_of_many_writers_wins(port: net.Port) {
+  var clients = List<Client>(), replies = List<List<u8>>()
+  for _ in 0..100 { clients.push(Client(port)) }
+  for client in clients { client.socket.add(write(0, 1, [0xff])) }
+  for edit client in clients { replies.push(client.read_frame()) }
+
+  if replies.count(reply => reply == "o\0\0") != 1 { panic("one write has to be taken") }
+  if replies.count(reply => reply == "x\0\x01\x03") != 99 { panic("the rest have to be refused") }
+}
+
+fn check_largest_text(port: net.Port) {
+  var client = Client(port)
+  full = List.filled(4096, u8(0xff))
+  client.script(List.filled_by(32, row => write(row, 2, full)))
+  client.script([frame('R', [1])])
+  status = client.ask(frame('S', []))
+  if status.be16(3) != 8 * 4096 or status.be32(7) != 31 * 4096 { panic("the counts are wrong") }
+  client.script([frame('T', [0xff, 0xff])])
+  if client.ask(frame('P', [])) != frame('p', full) { panic("every pin has to be up") }
+}
+
+// The first chord is every cursor key of the bottom row, which shows the end of the first source
+// row. Then come enough to push it out of the journal.
+fn check_largest_chord_and_full_journal(port: net.Port) {
+  var client = Client(port), early = Client(port), late = Client(port)
+  listen = frame('E', u64(0).be_bytes())
+  _ = early.ask(listen)
+  client.script(List.filled_by(128, column => frame('D', [31, u8(column)])) + [frame('A', [])])
+  largest = early.read_frame()
+  if largest.size != 13 + 128 * 10
+      or not largest.ends_with([31, 127, 0, 0, 0x0f, 0xff, 0, 0, 0, 2]) {
+    panic("the last cursor key has to report offset 4095")
+  }
+
+  for _ in 0..10 {
+    client.script(List.filled_by(2000, i => frame(if i % 2 == 0 { 'D' } else { 'U' }, [0])))
+  }
+
+  _ = late.ask(listen)
+  if late.read_frame() != frame('l', u64(1).be_bytes()) { panic("one chord has to be lost") }
+  for number in 1..=10_000 {
+    chord = frame('c', concat([u64(number).be_bytes(), [0, 1]]))
+    if early.read_frame() != chord or late.read_frame() != chord {
+      panic("a chord is out of place")
+    }
+  }
+}
+
+// Each of these writes has to reflow the most text that there can be, so together they take a
+// while.
+fn check_long_script_lets_others_in(port: net.Port) {
+  var busy = Client(port), other = Client(port)
+  busy.script(List.filled_by(32, row => write(row, 3, List.filled(4096, u8(0)))))
+  busy.socket.add(List.filled_by(2000, i => write(0, 4 + i, [])).join([]))
+  loop {
+    revision = other.ask(frame('S', [])).be32(11)
+    if revision == 2003 { panic("another client had to wait for the whole script") }
+    if revision != 3 { break }
+  }
+
+  _ = busy.read(3 * 2000)
+}
+
 fn main() {
   program = Env.get("PROGRAM") else panic("PROGRAM isn't set")
   port = settings.port("PORT") else panic("PORT isn't set")
-  command = exec.any_program(program, ["--port", "{port}"])
+  command = exec.any_program(program, [
+    "--port={port}",
+    "--rows=32",
+    "--columns=128",
+    "--power=65535",
+    "--manual",
+  ])
   :started(server) = exec.start(command, exec.Start { output: :pipe, error: :inherit })
     else panic("the server didn't start")
   if Exec.stream(server, :output)?.next() is none { panic("the server didn't start") }
 
-  // Every client writes revision 1 of row 0, so just one of them can succeed.
-  var clients = List<net.Conn>(), replies = List<List<u8>>()
-  for _ in 0..100 { clients.push(net.connect("127.0.0.1", port)) }
-  for client in clients { client.add(['W', 0, 6, 0, 0, 0, 0, 1, 0xff]) }
-  for client in clients { replies.push(client.next() else panic("no reply")) }
-
-  if replies.count(reply => reply == "o\0\0") != 1 { panic("one write has to be taken") }
-  if replies.count(reply => reply == "x\0\x01\x03") != 99 { panic("the rest have to be refused") }
+  // Each check starts from what the one before it left on the display.
+  check_one_of_many_writers_wins(port)
+  check_largest_text(port)
+  check_largest_chord_and_full_journal(port)
+  check_long_script_lets_others_in(port)
 
   // On Windows, :term is a kill.
   stopped = exec.stop(server, :term, 10s)

@@ -14,3 +14,24 @@
 5. The display never moves more pins at once than its power allows.
 6. A pin under my finger stays down without holding up the others, and rises once I let go.
 7. Reflowed text is never put on a failed cell, and no character is skipped, repeated or out of order.
+
+## Other rules
+**Pins**
+- Lowering a pin takes as much power as raising one. Power that a tick doesn't use isn't saved up.
+- Of two rows equally near a finger, the upper goes first, and with no finger they go from the top. Within a row, cells go from the left, and dots from 1 to 8.
+- A finger only stops the pins that it presses from rising. It doesn't push a raised pin down.
+- A failed cell's pins stay where they were until it's repaired. For a cell that's dead flat, break it while it's blank.
+
+**Layout**
+- Reflowing starts off. Then a row is cut off at the display's edge, and a failed cell hides its character, whose position its cursor key still reports.
+- When reflowing, a word is a run of patterns that aren't blank. It goes to the first place on its row or the next where it fits whole, and is otherwise split where it stands, with no hyphen.
+- Each source row starts a new row of the display, no higher than its own number. Text that wraps pushes the rows below it down, and may use up an empty one. A row of blanks isn't empty. What passes the bottom is hidden.
+- Blanks are dropped where a row wraps, and kept elsewhere.
+
+**Keys**
+- Keys and fingers belong to the display, and stay down when the connection that pressed them closes.
+- A cursor key's position is taken when it first goes down in a chord, and reported when the chord ends.
+
+**Connections**
+- A connection that's silent for 60 seconds is closed, unless it's listening for chords and between frames.
+- A listener gets every chord that has ended before the reply to its next request.

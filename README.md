@@ -1,6 +1,71 @@
 # Braille Display Stand-In
 
-A simulated multiline braille display, which callers drive with binary frames over TCP.
+A simulated multiline braille display to test software against. Callers send it rows of dot patterns over TCP, and script a reader's fingers and keys. It moves a few pins on each tick, retries those that a finger holds down, can reflow words around failed cells, and reports its real pins, chords and cursor requests.
 
     stet build
-    tmp/main --port 7000
+    tmp/main --port 7000 --rows 2 --columns 12
+
+Then, in another terminal, `python3 examples/demo.py 7000` breaks a cell and prints what happens.
+
+| Option | Default | Meaning |
+|-|-|-|
+| `--port` | | Where to listen. There's no sign-in, so only this machine can connect |
+| `--rows`, `--columns` | 9, 40 | The display's size, up to 32 by 128 |
+| `--power` | 8 | How many pins can move in one tick |
+| `--tick` | 10ms | How long a tick takes |
+| `--manual` | | Tick only when a caller asks, so that tests repeat exactly |
+
+All connections share one display. Nothing is saved, so a restart gives a fresh one.
+
+## The protocol
+A frame is a letter, a two-byte size and a payload of that size. Numbers are big-endian, and a field is one byte unless its size is in brackets. Rows, columns and offsets count from 0. In a pattern of dots or pins, bit 0 is dot 1 and bit 7 is dot 8, as in Unicode braille.
+
+Each request gets one reply, in order. That's an empty `o` if the table gives none.
+
+| Request | Payload | What it does |
+|-|-|-|
+| `W` | row, revision (4), up to 4,096 patterns | Replaces a row of the source, if the revision is higher than the row's, which starts at 0 |
+| `R` | 1 or 0 | Turns reflowing on or off |
+| `B` | row, column, 1 or 0 | Breaks or repairs a cell |
+| `F` | row, column, pins | Puts a finger on a cell, pressing on those pins. A light touch is 0 |
+| `L` | row, column | Lifts any finger from a cell |
+| `D`, `U` | key, or else row and column | Presses or releases a key, or a cell's cursor key. Keys 0 to 7 are the dots, 8 is space, and 9 to 15 are function keys |
+| `A` | | Releases all keys |
+| `T` | count (2) | Runs that many ticks, under `--manual` |
+| `I` | | Replies `i`: rows, columns, power (2) |
+| `P` | | Replies `p`: the pins that are really up, for each cell in reading order |
+| `S` | | Replies `s`: pins waiting for power (2), pins held down (2), characters with no working cell to show them (4), and each row's revision (4) |
+| `E` | nothing, or a chord's number (8) | Listens for chords from now on, or from that number. Replies `e`: the first number (8) |
+
+A refused request changes nothing, and gets an `x` with a code:
+
+| Code | Reason |
+|-|-|
+| 1 | The frame isn't one of those above. The connection is then closed |
+| 2 | There's no such row or cell, or the chord's number is in the future |
+| 3 | The row already has that revision, or a higher one |
+| 4 | `T` needs `--manual` |
+| 5, 6 | The key is already down, or isn't down |
+| 7 | The chord already has 128 cursor keys |
+
+### Chords and cursor requests
+A chord is every key that's pressed from when one goes down until all are up again. Chords are numbered from 0, and the last 10,000 are kept. To get each exactly once across a reconnection, listen from the number after the last that you saw. A listener is sent these between its replies:
+
+| Notice | Payload |
+|-|-|
+| `c` | The chord's number (8), its keys (2) with bit n for key n, and a cursor request (10) for each of its cursor keys |
+| `l` | How many chords (8) were lost, because the listener fell more than 10,000 behind |
+
+A cursor request is the key's row and column, the condition of the cell above it, and that cell's source row, offset (2) and revision (4). The condition is 0 for settled, 1 for changing and 2 for failed. A changing cell gives the last character that it showed in full. The source row is 255 for a cell with no text.
+
+NOTES.md has the finer rules.
+
+## What's proved
+- **Cursor keys.** Under a settled cell, any position that's reported is in the newest text, and the pattern there is exactly the pins that are up. A settled cell with a pin up always has a position.
+- **Nearest rows first.** A refresh moves no pin in a row while a row nearer a finger still has one that could move.
+- **Updates.** A row's text is replaced exactly when the revision is higher. No cell is ever aimed at superseded text, and a refresh only moves pins toward where they're aimed.
+- **Chords.** A chord is recorded once, under the next number, when its last key comes up, and nothing of it is left for the next one. Reading the record repeats no number, and passes over none without saying so.
+- **Power and fingers.** A refresh moves as many pins as it's given power for, or all that can move if that's fewer. It never raises a pin that a finger presses on, or moves one of a failed cell. In a working cell with no finger, every wrong pin can move.
+- **Reflowing.** No text is given to a failed cell. Blanks aside, the characters are the source's, in order, and only the end of the text can be missing.
+
+The rest is only tested. That includes the layout with reflowing off, where words break and how much text fits, the status counts, the frames' bytes, the timer's pace and each tick's share of power, and delivering the recorded chords to listeners. The pins and cursor positions are also compared with a slow model over random scripts.

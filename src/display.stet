@@ -21,8 +21,16 @@ pub type Display {
     every cell in row.cells { @page.agrees_with(cell.target) }
   }
 
-  // While it's reflowing, no text is given to a failed cell.
-  claim if @is_reflowing { avoids_failed_cells(@rows) }
+  // While it's reflowing, no text is given to a failed cell, and none is skipped or out of order.
+  claim if @is_reflowing { avoids_failed_cells(@rows) and reads_as_source(@rows, @page) }
+
+pub spec fn targets_of(rows: [Row]) -> [List<Glyph>] {
+  rows.map(row => row.cells.map(cell => cell.target))
+}
+
+pub spec fn reads_as_source(rows: [Row], page: Page) -> Bool {
+  reflow.placed_text(targets_of(rows)).is_prefix_of(reflow.source_text(page, page.lines.size))
+}
 
 pub spec fn avoids_failed_cells(rows: [Row]) -> Bool {
   every row in rows {
@@ -75,7 +83,7 @@ fn aim(edit rows: List<Row>, page: Page, columns: ColumnCount, is_reflowing: Boo
     every cell in row.cells { page.agrees_with(cell.target) }
   }
 
-  claim if is_reflowing { avoids_failed_cells(rows) }
+  claim if is_reflowing { avoids_failed_cells(rows) and reads_as_source(rows, page) }
 
   targets = if is_reflowing {
     reflow.lay_out(page, rows.map(row => row.cells.map(cell => cell.is_failed)), columns)
@@ -84,6 +92,9 @@ fn aim(edit rows: List<Row>, page: Page, columns: ColumnCount, is_reflowing: Boo
   }
 
   for at, glyphs in targets { rows[at].aim(glyphs) }
+
+  prove every at, glyphs in targets { rows[at].cells.map(cell => cell.target) == glyphs }
+  prove targets_of(rows) == targets
 }
 
 // ## Fingers

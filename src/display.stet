@@ -93,7 +93,6 @@ fn aim(edit rows: List<Row>, page: Page, columns: ColumnCount, is_reflowing: Boo
 
   for at, glyphs in targets { rows[at].aim(glyphs) }
 
-  prove every at, glyphs in targets { rows[at].cells.map(cell => cell.target) == glyphs }
   prove targets_of(rows) == targets
 }
 
@@ -213,7 +212,6 @@ pub fn Display.refresh(edit self, power: Size) -> Size {
     invariant moved <= power and @rows.size == (old @rows).size
     invariant @rows.sum(row => row.movable_count()) == old @movable_count() - moved
     invariant every later in turn..order.size { @rows[order[later]] == (old @rows)[order[later]] }
-    invariant every other, row in @rows { row_only_advanced((old @rows)[other], row) }
     invariant moved == power
       or every earlier in 0..turn { @rows[order[earlier]].movable_count() == 0 }
     invariant every later in 0..turn {

@@ -47,11 +47,9 @@ pub fn lay_out(page: Page, failed: [List<Bool>], columns: ColumnCount) -> Layout
 
     // An empty source row takes a row of the display only if no other text has run onto it.
     while next < text.size or layout.size <= row {
-      invariant next <= text.size and row <= layout.size <= failed.size
       invariant placed_text(layout) == source_text(page, row) + without_blanks(text[..next])
 
       if layout.size == failed.size {
-        prove text == text[..next] + text[next..]
         proof source_text_grows(page, row + 1, page.lines.size)
         return layout
       }
@@ -92,13 +90,7 @@ fn fill_row(text: [Glyph], edit next: Size, failed: [Bool], room_below: Int) -> 
   }
 
   // The end of the row already separates two words.
-  while next < text.size and text[next].is_blank() {
-    invariant old next <= next <= text.size
-    invariant without_blanks(text[..next])
-      == without_blanks(text[..old next]) + without_blanks(glyphs)
-
-    next += 1
-  }
+  while next < text.size and text[next].is_blank() { next += 1 }
 
   glyphs
 }

@@ -71,12 +71,30 @@ pub fn Cell.set_finger(edit self, finger: Finger?) { @finger = finger }
 
 pub fn Cell.set_failed(edit self, is_failed: Bool) { @is_failed = is_failed }
 
+// A cell goes on standing for the character that it showed, until its pins form a target in full.
+pub spec fn shows_last_formed(before: Cell, after: Cell) -> Bool {
+  after.shown == if after.pins == after.target.dots { after.target } else { before.shown }
+}
+
+// No pin moved between the two, though a new target may be just what the pins already form.
+pub spec fn stood_still(before: Cell, after: Cell) -> Bool {
+  after.pins == before.pins and shows_last_formed(before, after)
+}
+
+// All that happened between the two is that the cell was given a target.
+pub spec fn only_aimed(before: Cell, after: Cell) -> Bool {
+  stood_still(before, after)
+    and after.finger == before.finger
+    and after.is_failed == before.is_failed
+}
+
 // All that happened between the two is that some movable pins moved.
 pub spec fn only_advanced(before: Cell, after: Cell) -> Bool {
   after.target == before.target
     and after.finger == before.finger
     and after.is_failed == before.is_failed
     and ((before.pins ^ after.pins) & ~before.movable_pins()) == 0
+    and shows_last_formed(before, after)
 }
 
 // Moves as many pins as there's power for, lowest dot first, and returns how many moved.

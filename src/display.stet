@@ -1,5 +1,5 @@
 // The display: the source text, and the cells that it's laid out on.
-import ./cell { Cell, Condition, Finger }
+import ./cell { Cell, Condition, Finger, stood_still }
 import ./geometry { ColumnCount, RowCount, Spot }
 import ./layout
 import ./page { Glyph, Line, Page, Position }
@@ -40,6 +40,30 @@ pub spec fn avoids_failed_cells(rows: [Row]) -> Bool {
   }
 }
 
+pub spec fn fingers_of(rows: [Row]) -> [List<Finger?>] {
+  rows.map(row => row.cells.map(cell => cell.finger))
+}
+
+pub spec fn failures_of(rows: [Row]) -> [List<Bool>] {
+  rows.map(row => row.cells.map(cell => cell.is_failed))
+}
+
+pub spec fn with_cell_at<T: Exact>(grid: [List<T>], spot: Spot, value: T) -> [List<T>] {
+  if spot.row >= grid.size or spot.column >= grid[spot.row].size { return grid }
+  grid.with_item_at(spot.row, grid[spot.row].with_item_at(spot.column, value))
+}
+
+pub spec fn all_stood_still(before: [Row], after: [Row]) -> Bool {
+  after.size == before.size and every at, row in after {
+    row.cells.size == before[at].cells.size
+      and every column, cell in row.cells { stood_still(before[at].cells[column], cell) }
+  }
+}
+
+pub spec fn Display.has_cell(self, spot: Spot) -> Bool {
+  spot.row < @rows.size and spot.column < @columns
+}
+
 pub fn Display.new(rows: RowCount, columns: ColumnCount) -> Display {
   Display { page: Page(rows), rows: List.filled(rows, Row(columns)), columns }
 }
@@ -51,17 +75,27 @@ fn Display.check_spot(self, spot: Spot) fails Refusal {
 // ## Text
 
 pub fn Display.write(edit self, row: Size, take line: Line) fails Refusal {
+  claim all_stood_still(old @rows, @rows)
+  claim fingers_of(@rows) == fingers_of(old @rows), failures_of(@rows) == failures_of(old @rows)
+
   @page.write(row, line)
   aim(edit @rows, @page, @columns, @is_reflowing)
 }
 
 pub fn Display.set_failed(edit self, spot: Spot, is_failed: Bool) fails Refusal {
+  claim succeeds == (old self).has_cell(spot)
+  claim failures_of(@rows) == with_cell_at(failures_of(old @rows), spot, is_failed)
+  claim all_stood_still(old @rows, @rows), fingers_of(@rows) == fingers_of(old @rows)
+
   @check_spot(spot)
   @rows[spot.row].cells[spot.column].set_failed(is_failed)
   aim(edit @rows, @page, @columns, @is_reflowing)
 }
 
 pub fn Display.set_reflowing(edit self, is_reflowing: Bool) {
+  claim all_stood_still(old @rows, @rows)
+  claim fingers_of(@rows) == fingers_of(old @rows), failures_of(@rows) == failures_of(old @rows)
+
   @is_reflowing = is_reflowing
   aim(edit @rows, @page, @columns, @is_reflowing)
 }
@@ -84,6 +118,8 @@ fn aim(edit rows: List<Row>, page: Page, columns: ColumnCount, is_reflowing: Boo
   }
 
   claim if is_reflowing { avoids_failed_cells(rows) and reads_as_source(rows, page) }
+  claim all_stood_still(old rows, rows)
+  claim fingers_of(rows) == fingers_of(old rows), failures_of(rows) == failures_of(old rows)
 
   targets = if is_reflowing {
     reflow.lay_out(page, rows.map(row => row.cells.map(cell => cell.is_failed)), columns)
@@ -99,6 +135,10 @@ fn aim(edit rows: List<Row>, page: Page, columns: ColumnCount, is_reflowing: Boo
 // ## Fingers
 
 pub fn Display.set_finger(edit self, spot: Spot, finger: Finger?) fails Refusal {
+  claim succeeds == (old self).has_cell(spot)
+  claim fingers_of(@rows) == with_cell_at(fingers_of(old @rows), spot, finger)
+  claim all_stood_still(old @rows, @rows), failures_of(@rows) == failures_of(old @rows)
+
   @check_spot(spot)
   @rows[spot.row].cells[spot.column].set_finger(finger)
 }

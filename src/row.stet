@@ -1,5 +1,5 @@
 // One row of the display's cells.
-import ./cell { Cell, only_advanced }
+import ./cell { Cell, only_advanced, only_aimed }
 import ./geometry { ColumnCount }
 import ./page { Glyph }
 
@@ -20,9 +20,7 @@ pub fn Row.aim(edit self, glyphs: [Glyph]) {
 
   claim @cells.size == (old @cells).size
   claim every at, cell in @cells {
-    cell.target == glyphs[at]
-      and cell.pins == (old @cells)[at].pins
-      and cell.is_failed == (old @cells)[at].is_failed
+    cell.target == glyphs[at] and only_aimed((old @cells)[at], cell)
   }
 
   for at, glyph in glyphs { @cells[at].aim(glyph) }

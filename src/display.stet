@@ -21,6 +21,8 @@ pub type Display {
     every cell in row.cells { @page.agrees_with(cell.target) }
   }
 
+  claim if not @is_reflowing { layout.is_fixed(targets_of(@rows), @page) }
+
   // While it's reflowing, no text is given to a failed cell, and none is skipped or out of order.
   claim if @is_reflowing { avoids_failed_cells(@rows) and reads_as_source(@rows, @page) }
 
@@ -118,6 +120,7 @@ fn aim(edit rows: List<Row>, page: Page, columns: ColumnCount, is_reflowing: Boo
   }
 
   claim if is_reflowing { avoids_failed_cells(rows) and reads_as_source(rows, page) }
+  claim if not is_reflowing { layout.is_fixed(targets_of(rows), page) }
   claim all_stood_still(old rows, rows)
   claim fingers_of(rows) == fingers_of(old rows), failures_of(rows) == failures_of(old rows)
 
@@ -197,6 +200,11 @@ pub fn Display.cursor_request(self, spot: Spot) -> CursorRequest fails Refusal {
       dots: @rows[spot.row].cells[spot.column].pins,
       source: result.source,
     })
+  }
+
+  // With reflowing off, that's the key's own row and column, if the text reaches that far.
+  claim if succeeds and not @is_reflowing and result.condition is not :changing {
+    result.source == @page.character_at(spot.row, spot.column).source
   }
 
   @check_spot(spot)

@@ -5,6 +5,13 @@ import ./page { Glyph, Page }
 // A glyph for each cell, by row and then by column.
 pub type Layout = List<List<Glyph>>
 
+// Each cell has the character at its own row and column.
+pub spec fn is_fixed(layout: [List<Glyph>], page: Page) -> Bool {
+  every row, glyphs in layout {
+    every column, glyph in glyphs { glyph == page.character_at(row, column) }
+  }
+}
+
 // Puts each character at its own row and column, and cuts off a row that's too long.
 pub fn fixed(page: Page, columns: ColumnCount) -> Layout {
   claim result.size == page.lines.size
@@ -12,6 +19,8 @@ pub fn fixed(page: Page, columns: ColumnCount) -> Layout {
   claim every glyphs in result {
     every glyph in glyphs { page.agrees_with(glyph) }
   }
+
+  claim is_fixed(result, page)
 
   var layout: Layout = []
   for row, line in page.lines {

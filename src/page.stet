@@ -44,8 +44,15 @@ pub spec fn Page.agrees_with(self, glyph: Glyph) -> Bool {
     and @lines[source.row].patterns[source.offset] == glyph.dots
 }
 
+// The character at this position, or padding if the text has none there.
+pub spec fn Page.character_at(self, row: Int, offset: Int) -> Glyph {
+  line = @lines.get(row) else return Glyph {}
+  dots = line.patterns.get(offset) else return Glyph {}
+  Glyph { dots, source: Position { row, offset, revision: line.revision } }
+}
+
 pub fn Page.glyph(self, row: Size, offset: Size) -> Glyph {
-  claim @agrees_with(result)
+  claim @agrees_with(result), result == @character_at(row, offset)
 
   line = @lines[row]
   Glyph { dots: line.patterns[offset], source: Position { row, offset, revision: line.revision } }

@@ -4,6 +4,7 @@ import ./geometry { ColumnCount, RowCount, Spot }
 import ./layout
 import ./page { Glyph, Line, Page, Position }
 import ./reflow
+import ./reflow_rules { is_reflowed, reflowed_at }
 import ./refusal { Refusal }
 import ./row { Row, row_only_advanced }
 
@@ -21,7 +22,9 @@ pub type Display {
     every cell in row.cells { @page.agrees_with(cell.target) }
   }
 
+  // Each cell is aimed at just the character that the layout's rules give it.
   claim if not @is_reflowing { layout.is_fixed(targets_of(@rows), @page) }
+  claim if @is_reflowing { is_reflowed(targets_of(@rows), @page, failures_of(@rows)) }
 
   // While it's reflowing, no text is given to a failed cell, and none is skipped or out of order.
   claim if @is_reflowing { avoids_failed_cells(@rows) and reads_as_source(@rows, @page) }
@@ -121,6 +124,7 @@ fn aim(edit rows: List<Row>, page: Page, columns: ColumnCount, is_reflowing: Boo
 
   claim if is_reflowing { avoids_failed_cells(rows) and reads_as_source(rows, page) }
   claim if not is_reflowing { layout.is_fixed(targets_of(rows), page) }
+  claim if is_reflowing { is_reflowed(targets_of(rows), page, failures_of(rows)) }
   claim all_stood_still(old rows, rows)
   claim fingers_of(rows) == fingers_of(old rows), failures_of(rows) == failures_of(old rows)
 
@@ -205,6 +209,11 @@ pub fn Display.cursor_request(self, spot: Spot) -> CursorRequest fails Refusal {
   // With reflowing off, that's the key's own row and column, if the text reaches that far.
   claim if succeeds and not @is_reflowing and result.condition is not :changing {
     result.source == @page.character_at(spot.row, spot.column).source
+  }
+
+  // With it on, that's the position of the character that's reflowed to this cell.
+  claim if succeeds and @is_reflowing and result.condition is not :changing {
+    result.source == reflowed_at(@page, failures_of(@rows), spot.row, spot.column).source
   }
 
   @check_spot(spot)

@@ -46,9 +46,14 @@ pub spec fn Page.agrees_with(self, glyph: Glyph) -> Bool {
 
 // The character at this position, or padding if the text has none there.
 pub spec fn Page.character_at(self, row: Int, offset: Int) -> Glyph {
-  line = @lines.get(row) else return Glyph {}
-  dots = line.patterns.get(offset) else return Glyph {}
-  Glyph { dots, source: Position { row, offset, revision: line.revision } }
+  if not (0 <= row < @lines.size and 0 <= offset < @lines[row].patterns.size) { return Glyph {} }
+  line = @lines[row]
+  Glyph { dots: line.patterns[offset], source: Position { row, offset, revision: line.revision } }
+}
+
+pub spec fn Page.characters(self, row: Int) -> [Glyph] {
+  if not (0 <= row < @lines.size) { return [] }
+  range_list(0, @lines[row].patterns.size).map(offset => @character_at(row, offset))
 }
 
 pub fn Page.glyph(self, row: Size, offset: Size) -> Glyph {
@@ -61,6 +66,7 @@ pub fn Page.glyph(self, row: Size, offset: Size) -> Glyph {
 pub fn Page.glyphs(self, row: Size) -> List<Glyph> {
   require row < @lines.size
 
+  claim result == @characters(row)
   claim every glyph in result { @agrees_with(glyph) }
   claim result.size == @lines[row].patterns.size
   claim every offset, glyph in result {

@@ -3,6 +3,7 @@
 import ./geometry { ColumnCount }
 import ./layout { Layout }
 import ./page { Glyph, Page }
+import ./reflow_rules as rules
 
 pub spec fn without_blanks(glyphs: [Glyph]) -> [Glyph] { glyphs.filter(glyph => glyph.dots != 0) }
 
@@ -37,10 +38,14 @@ pub fn lay_out(page: Page, failed: [List<Bool>], columns: ColumnCount) -> Layout
   // The characters are the source's, in order, and only the end of the text can be missing.
   claim placed_text(result).is_prefix_of(source_text(page, page.lines.size))
 
+  claim rules.is_reflowed(result, page, failed)
+
   var layout: Layout = []
   for row in 0..page.lines.size {
     invariant row <= layout.size <= failed.size
     invariant placed_text(layout) == source_text(page, row)
+    invariant rules.is_reflowed(layout, page, failed)
+    invariant rules.start_of(page, failed, layout.size) == rules.resumed(page, row, 0, layout.size)
 
     text = page.glyphs(row)
     var next: Size = 0
@@ -48,14 +53,16 @@ pub fn lay_out(page: Page, failed: [List<Bool>], columns: ColumnCount) -> Layout
     // An empty source row takes a row of the display only if no other text has run onto it.
     while next < text.size or layout.size <= row {
       invariant placed_text(layout) == source_text(page, row) + without_blanks(text[..next])
+      invariant rules.is_reflowed(layout, page, failed)
+      invariant rules.start_of(page, failed, layout.size)
+        == rules.resumed(page, row, next, layout.size)
 
       if layout.size == failed.size {
         proof source_text_grows(page, row + 1, page.lines.size)
         return layout
       }
 
-      room_below = if failed.get(layout.size + 1) is some(below) { longest_run(below) } else { 0 }
-      layout.push(fill_row(text, edit next, failed[layout.size], room_below))
+      layout.push(fill_row(text, edit next, failed, layout.size))
     }
   }
 
@@ -63,27 +70,39 @@ pub fn lay_out(page: Page, failed: [List<Bool>], columns: ColumnCount) -> Layout
 }
 
 // Fills one row with the text from `next` on, and moves `next` to where the row below starts.
-fn fill_row(text: [Glyph], edit next: Size, failed: [Bool], room_below: Int) -> List<Glyph> {
-  require next <= text.size
+fn fill_row(text: [Glyph], edit next: Size, failed: [List<Bool>], row: Size) -> List<Glyph> {
+  require next <= text.size, row < failed.size
 
-  claim result.size == failed.size and old next <= next <= text.size
+  claim result.size == failed[row].size and old next <= next <= text.size
   claim every column, glyph in result {
-    glyph == Glyph {} or (not failed[column] and text.has(glyph))
+    glyph == Glyph {} or (not failed[row][column] and text.has(glyph))
   }
 
   claim without_blanks(text[..next]) == without_blanks(text[..old next]) + without_blanks(result)
 
+  claim every column, glyph in result {
+    glyph == rules.glyph_at(text, old next, failed, row, column)
+  }
+
+  claim next == rules.after_blanks(text, rules.next_at(text, old next, failed, row, result.size))
+
+  cells = failed[row]
+  room_below = if failed.get(row + 1) is some(below) { longest_run(below, 0) } else { 0 }
   var glyphs = List<Glyph>()
-  for column, is_failed in failed {
+  for column, is_failed in cells {
     invariant glyphs.size == column and old next <= next <= text.size
     invariant without_blanks(text[..next])
       == without_blanks(text[..old next]) + without_blanks(glyphs)
+    invariant next == rules.next_at(text, old next, failed, row, column)
+    invariant every at, glyph in glyphs { glyph == rules.glyph_at(text, old next, failed, row, at) }
 
     if is_failed
         or next == text.size
-        or waits_for_room(word_size_at(text, next), failed[column..], room_below) {
+        or waits_for_room(word_size_at(text, next), cells, column, room_below) {
+      prove not rules.takes(text, next, failed, row, column)
       glyphs.push(Glyph {})
     } else {
+      prove rules.takes(text, next, failed, row, column)
       glyphs.push(text[next])
       next += 1
     }
@@ -97,23 +116,54 @@ fn fill_row(text: [Glyph], edit next: Size, failed: [Bool], room_below: Int) -> 
 
 // The size of the word that starts at `at`, or 0 if none does.
 fn word_size_at(text: [Glyph], at: Size) -> Size {
+  require at < text.size
+
+  claim result == rules.word_size(text, at)
+
   if at > 0 and not text[at - 1].is_blank() { return 0 }
   text[at..].find_where(glyph => glyph.is_blank()) else (text.size - at)
 }
 
-// Whether a word should pass over the first of these cells, to stay whole further on. It looks no
+// Whether a word should pass over the cell at `column`, to stay whole further on. It looks no
 // further than the row below, so that one long word can't leave most of the display empty.
-fn waits_for_room(word_size: Size, failed: [Bool], room_below: Int) -> Bool {
-  room_here = failed.find(true) else failed.size
-  room_here < word_size and word_size <= max(longest_run(failed), room_below)
+fn waits_for_room(word_size: Size, failed: [Bool], column: Size, room_below: Int) -> Bool {
+  require column < failed.size
+
+  claim result
+    == (not rules.fits_at(failed, column, word_size)
+      and (rules.fits_from(failed, column, word_size) or word_size <= room_below))
+
+  room_here = failed[column..].find(true) else (failed.size - column)
+  prove rules.fits_at(failed, column, word_size) == (word_size <= room_here)
+  room_here < word_size and word_size <= max(longest_run(failed, column), room_below)
 }
 
-// The most working cells that are side by side.
-fn longest_run(failed: [Bool]) -> Int {
+// The most working cells that are side by side, from `first` on.
+fn longest_run(failed: [Bool], first: Size) -> Int {
+  require first <= failed.size
+
+  claim every size: Size {
+    if size > 0 { rules.fits_from(failed, first, size) == (size <= result) }
+  }
+
   var longest = 0, run = 0
-  for is_failed in failed {
-    run = if is_failed { 0 } else { run + 1 }
+  spec var longest_start: Int = first
+  for column in first..failed.size {
+    invariant 0 <= run <= longest and run <= column - first
+    invariant rules.fits_at(failed, column - run, run)
+    invariant column - run == first or failed[column - run - 1]
+    invariant first <= longest_start and rules.fits_at(failed, longest_start, longest)
+    invariant every at in first..column - longest {
+      any inside in at..at + longest + 1 { failed[inside] }
+    }
+
+    run = if failed[column] { 0 } else { run + 1 }
+    spec longest_start = if run > longest { column + 1 - run } else { longest_start }
     longest = max(longest, run)
+  }
+
+  prove every size: Size {
+    if size <= longest { rules.fits_at(failed, longest_start, size) }
   }
 
   longest

@@ -1,0 +1,121 @@
+// What a reflowed layout has to be, for the claims. This shares no code with reflow.stet.
+//
+// `failed` says whether each cell has failed, by row and then by column.
+import ./page { Glyph, Page }
+
+// ## Words, and where they fit
+
+// Where the characters from `at` on reach a blank, or the end of the text.
+pub spec fn word_end(text: [Glyph], at: Int) -> Int {
+  decreases text.size - at
+
+  claim if 0 <= at <= text.size {
+    at <= result <= text.size
+      and (result == text.size or text[result].dots == 0)
+      and every inside in at..result { text[inside].dots != 0 }
+  }
+
+  if text.get(at) is some(glyph) and glyph.dots != 0 { word_end(text, at + 1) } else { at }
+}
+
+// The size of the word that starts at `at`, or 0 if none does.
+pub spec fn word_size(text: [Glyph], at: Int) -> Int {
+  if text.get(at - 1) is some(before) and before.dots != 0 { 0 } else { word_end(text, at) - at }
+}
+
+pub spec fn after_blanks(text: [Glyph], at: Int) -> Int {
+  decreases text.size - at
+
+  claim result >= at
+
+  if text.get(at) is some(glyph) and glyph.dots == 0 { after_blanks(text, at + 1) } else { at }
+}
+
+// A row that's off the display has no cells.
+pub spec fn cells_of(failed: [List<Bool>], row: Int) -> [Bool] { failed.get(row) else [] }
+
+pub spec fn fits_at(cells: [Bool], column: Int, size: Int) -> Bool {
+  0 <= column
+    and column + size <= cells.size
+    and every at in column..column + size { not cells[at] }
+}
+
+pub spec fn fits_from(cells: [Bool], column: Int, size: Int) -> Bool {
+  any at in column..cells.size { fits_at(cells, at, size) }
+}
+
+// A word of this size fits whole at this cell, or further along its row, or on the row below.
+pub spec fn fits_ahead(failed: [List<Bool>], row: Int, column: Int, size: Int) -> Bool {
+  fits_from(cells_of(failed, row), column, size) or fits_from(cells_of(failed, row + 1), 0, size)
+}
+
+// ## One row
+
+// A working cell takes the next character, unless that starts a word which only fits further on.
+pub spec fn takes(text: [Glyph], next: Int, failed: [List<Bool>], row: Int, column: Int) -> Bool {
+  cells = cells_of(failed, row)
+  size = word_size(text, next)
+  0 <= next < text.size
+    and cells.get(column) == false
+    and (fits_at(cells, column, size) or not fits_ahead(failed, row, column, size))
+}
+
+// Which character is next at this column, in a row that begins with the one at `start`.
+pub spec fn next_at(text: [Glyph], start: Int, failed: [List<Bool>], row: Int, column: Int) -> Int {
+  decreases column
+
+  claim result >= start
+
+  if column <= 0 { return start }
+  next = next_at(text, start, failed, row, column - 1)
+  if takes(text, next, failed, row, column - 1) { next + 1 } else { next }
+}
+
+pub spec fn glyph_at(
+  text: [Glyph],
+  start: Int,
+  failed: [List<Bool>],
+  row: Int,
+  column: Int,
+) -> Glyph {
+  next = next_at(text, start, failed, row, column)
+  if takes(text, next, failed, row, column) { text[next] } else { Glyph {} }
+}
+
+// ## The whole display
+
+// How far through the source a layout has got.
+pub spec data Progress { line: Int, offset: Int }
+
+// Goes on to the next line once this one is used up, but not to a line that's below `row`.
+pub spec fn resumed(page: Page, line: Int, offset: Int, row: Int) -> Progress {
+  decreases row - line
+
+  if offset < page.characters(line).size or line >= row { return Progress { line, offset } }
+  resumed(page, line + 1, 0, row)
+}
+
+// A row of the display begins where the one above it stopped, less any blanks.
+pub spec fn start_of(page: Page, failed: [List<Bool>], row: Int) -> Progress {
+  decreases row
+
+  if row <= 0 { return Progress { line: 0, offset: 0 } }
+  above = start_of(page, failed, row - 1)
+  text = page.characters(above.line)
+  end = next_at(text, above.offset, failed, row - 1, cells_of(failed, row - 1).size)
+  resumed(page, above.line, after_blanks(text, end), row)
+}
+
+pub spec fn reflowed_at(page: Page, failed: [List<Bool>], row: Int, column: Int) -> Glyph {
+  opaque
+
+  start = start_of(page, failed, row)
+  glyph_at(page.characters(start.line), start.offset, failed, row, column)
+}
+
+// Each cell has just the character that these rules give it.
+pub spec fn is_reflowed(layout: [List<Glyph>], page: Page, failed: [List<Bool>]) -> Bool {
+  every row, glyphs in layout {
+    every column, glyph in glyphs { glyph == reflowed_at(page, failed, row, column) }
+  }
+}

@@ -18,6 +18,26 @@ spec fn is_word(page: Page, line: Int, offset: Int, size: Int) -> Bool {
     and every at in offset..offset + size { page.character_at(line, at).dots != 0 }
 }
 
+spec fn has_room(failed: [List<Bool>], row: Int, size: Int) -> Bool {
+  0 <= row < failed.size
+    and any column in 0..failed[row].size { all_work(failed, row, column, size) }
+}
+
+spec fn has_more_room_below(failed: [List<Bool>], row: Int) -> Bool {
+  any size: Size {
+    has_room(failed, row + 1, size) and not has_room(failed, row, size)
+  }
+}
+
+// There's a character at this position, other than a blank, and no cell has it.
+spec fn is_hidden(page: Page, failed: [List<Bool>], line: Int, offset: Int) -> Bool {
+  page.character_at(line, offset).dots != 0 and every row, cells in failed {
+    every column in 0..cells.size {
+      reflowed_at(page, failed, row, column) != page.character_at(line, offset)
+    }
+  }
+}
+
 // A word is only split if neither the rest of its row nor the row below has room for it.
 pub proof fn word_that_fits_is_whole(
   page: Page,
@@ -83,6 +103,56 @@ pub proof fn no_room_is_wasted(
   prove rules.word_end(page.characters(line), offset + 1) <= offset + 1 + room
 }
 
+// A character is only hidden once the rows have run out. Each one from its own down holds text from
+// its line or an earlier one, or has no working cell, or has less room for a word than the next.
+pub proof fn hidden_only_when_rows_run_out(
+  page: Page,
+  failed: [List<Bool>],
+  line: Size,
+  offset: Size,
+  row: Size,
+) {
+  require is_hidden(page, failed, line, offset)
+  require line <= row < failed.size, failed[row].has(false)
+
+  claim (any column in 0..failed[row].size {
+    reflowed_at(page, failed, row, column).source is some(source) and source.row <= line
+  }) or has_more_room_below(failed, row)
+
+  start = rules.start_of(page, failed, row)
+  text = page.characters(start.line)
+  size = rules.word_size(text, start.offset)
+  never_passed(page, failed, line, offset, row)
+  start_has_text(page, failed, row)
+  prove 0 <= start.offset < text.size
+  if range_list(0, failed[row].size)
+        .find_where(column => rules.takes(text, start.offset, failed, row, column))
+      is some(first) {
+    waits_until_taken(text, start.offset, failed, row, first)
+    prove reflowed_at(page, failed, row, first) == page.character_at(start.line, start.offset)
+  } else if failed[row].find(false) is some(working) {
+    prove not rules.takes(text, start.offset, failed, row, working)
+    prove size > 0
+    prove every column in 0..failed[row].size { not all_work(failed, row, column, size) } by {
+      prove not rules.takes(text, start.offset, failed, row, column)
+    }
+
+    prove not rules.fits_from(failed[row], working, size)
+    prove rules.fits_from(rules.cells_of(failed, row + 1), 0, size)
+    prove has_room(failed, row + 1, size) and not has_room(failed, row, size)
+  }
+}
+
+// Reflowing moves and hides nothing while each line fits on its own row's working cells.
+pub proof fn text_that_fits_stays_put(page: Page, failed: [List<Bool>], row: Size, column: Size) {
+  require every line in 0..=row { all_work(failed, line, 0, page.characters(line).size) }
+
+  claim reflowed_at(page, failed, row, column) == page.character_at(row, column)
+
+  starts_own_line(page, failed, row)
+  fills_from_the_left(page.characters(row), failed, row, column)
+}
+
 // ## Lemmas
 
 proof fn placed_when_next(
@@ -123,5 +193,129 @@ proof fn word_carries_on(
 
   if count > 0 {
     word_carries_on(text, start, failed, row, column, offset, count - 1)
+  }
+}
+
+proof fn never_passed(page: Page, failed: [List<Bool>], line: Size, offset: Size, row: Size) {
+  spec start = rules.start_of(page, failed, row)
+
+  require is_hidden(page, failed, line, offset), row <= failed.size
+  decreases row
+
+  claim start.line < line or (start.line == line and start.offset <= offset)
+
+  if row > 0 {
+    never_passed(page, failed, line, offset, row - 1)
+    above = rules.start_of(page, failed, row - 1)
+    text = page.characters(above.line)
+    end = rules.next_at(text, above.offset, failed, row - 1, failed[row - 1].size)
+    if above.line == line {
+      never_passed_in_row(page, failed, line, offset, row - 1, failed[row - 1].size)
+      only_blanks_are_dropped(text, end, offset)
+    }
+
+    only_used_lines_are_left(page, above.line, rules.after_blanks(text, end), row, line, offset)
+  }
+}
+
+proof fn never_passed_in_row(
+  page: Page,
+  failed: [List<Bool>],
+  line: Size,
+  offset: Size,
+  row: Size,
+  column: Int,
+) {
+  spec start = rules.start_of(page, failed, row)
+
+  require is_hidden(page, failed, line, offset), row < failed.size, 0 <= column <= failed[row].size
+  require start.line == line, start.offset <= offset
+  decreases column
+
+  claim rules.next_at(page.characters(line), start.offset, failed, row, column) <= offset
+
+  if column > 0 {
+    never_passed_in_row(page, failed, line, offset, row, column - 1)
+    prove reflowed_at(page, failed, row, column - 1) != page.character_at(line, offset)
+  }
+}
+
+proof fn only_blanks_are_dropped(text: [Glyph], at: Int, offset: Size) {
+  require at <= offset < text.size, text[offset].dots != 0
+  decreases offset - at
+
+  claim rules.after_blanks(text, at) <= offset
+
+  if at < offset { only_blanks_are_dropped(text, at + 1, offset) }
+}
+
+proof fn only_used_lines_are_left(
+  page: Page,
+  from_line: Int,
+  from_offset: Int,
+  row: Size,
+  line: Size,
+  offset: Size,
+) {
+  spec start = rules.resumed(page, from_line, from_offset, row)
+
+  require offset < page.characters(line).size
+  require from_line < line or (from_line == line and from_offset <= offset)
+  decreases line - from_line
+
+  claim start.line < line or (start.line == line and start.offset <= offset)
+
+  if from_line < line {
+    only_used_lines_are_left(page, from_line + 1, 0, row, line, offset)
+  }
+}
+
+proof fn start_has_text(page: Page, failed: [List<Bool>], row: Size) {
+  spec start = rules.start_of(page, failed, row)
+
+  decreases row
+
+  claim start.offset >= 0
+  claim start.offset < page.characters(start.line).size or start.line >= row
+
+  if row > 0 { start_has_text(page, failed, row - 1) }
+}
+
+proof fn waits_until_taken(
+  text: [Glyph],
+  start: Int,
+  failed: [List<Bool>],
+  row: Size,
+  column: Int,
+) {
+  require column >= 0,
+    every earlier in 0..column { not rules.takes(text, start, failed, row, earlier) }
+  decreases column
+
+  claim rules.next_at(text, start, failed, row, column) == start
+
+  if column > 0 { waits_until_taken(text, start, failed, row, column - 1) }
+}
+
+proof fn fills_from_the_left(text: [Glyph], failed: [List<Bool>], row: Size, column: Int) {
+  require column >= 0, all_work(failed, row, 0, text.size)
+  decreases column
+
+  claim rules.next_at(text, 0, failed, row, column) == min(column, text.size)
+  claim if column < text.size { rules.takes(text, column, failed, row, column) }
+
+  if column > 0 { fills_from_the_left(text, failed, row, column - 1) }
+}
+
+proof fn starts_own_line(page: Page, failed: [List<Bool>], row: Size) {
+  require every line in 0..row { all_work(failed, line, 0, page.characters(line).size) }
+  decreases row
+
+  claim rules.start_of(page, failed, row) == rules.Progress { line: row, offset: 0 }
+
+  if row > 0 {
+    starts_own_line(page, failed, row - 1)
+    prove all_work(failed, row - 1, 0, page.characters(row - 1).size)
+    fills_from_the_left(page.characters(row - 1), failed, row - 1, failed[row - 1].size)
   }
 }

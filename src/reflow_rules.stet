@@ -91,6 +91,9 @@ pub spec data Progress { line: Int, offset: Int }
 pub spec fn resumed(page: Page, line: Int, offset: Int, row: Int) -> Progress {
   decreases row - line
 
+  claim result.offset == offset or result.offset == 0
+  claim result.offset < page.characters(result.line).size or result.line >= row
+
   if offset < page.characters(line).size or line >= row { return Progress { line, offset } }
   resumed(page, line + 1, 0, row)
 }

@@ -50,6 +50,11 @@ pub fn Cell.movable_pins(self) -> u8 {
   claim if @is_failed { result == 0 }
   claim if @finger is none and not @is_failed { result == (@pins ^ @target.dots) }
 
+  // A finger holds up no other pin of its cell, and none that has to fall.
+  claim if @finger is some(finger) and not @is_failed {
+    (result | (finger.pressed_pins & @target.dots & ~@pins)) == (@pins ^ @target.dots)
+  }
+
   @pending_pins() & ~@held_pins()
 }
 

@@ -2,7 +2,7 @@
 // draft, so one that's refused leaves the device as it was.
 import shared_state { SharedState, Visitor }
 import tasks
-import ./display { Display }
+import ./display { Display, all_only_advanced, all_stood_still, nearest_went_first, pins_moved }
 import ./geometry { ColumnCount, RowCount }
 import ./journal { Journal, Notice }
 import ./keyboard { Keyboard }
@@ -26,6 +26,7 @@ pub type Device {
   keyboard: Keyboard = Keyboard(),
   journal: Journal = Journal(),
 }
+  claim every method { @power == old @power and @pace == old @pace }
 
 fn Device.visit_tables(edit self, edit visitor: Visitor) { @journal.visit_tables(edit visitor) }
 
@@ -56,6 +57,14 @@ fn Device.apply(edit self, command: Command) fails Refusal {
     identical(@journal, old @journal)
   }
 
+  // Pins only move in a tick, and a caller can only ask for one when there's no timer.
+  claim if command is :tick(_) { succeeds == (@pace is :manual) }
+  claim if command is :tick(count) and succeeds {
+    is_refresh(old @display, @display, count * @power)
+  } else {
+    all_stood_still(old @display.rows, @display.rows)
+  }
+
   match command {
     :write(row, line) => @display.write(row, line)
     :set_finger(spot, finger) => @display.set_finger(spot, finger)
@@ -75,8 +84,22 @@ fn Device.apply(edit self, command: Command) fails Refusal {
 
 // ## Time
 
+// Just as many pins moved as there was power for, or all that could. Each went to where the text
+// wants it, and those nearest a finger went first.
+spec fn is_refresh(before: Display, after: Display, power: Int) -> Bool {
+  pins_moved(before.rows, after.rows) == min(power, before.movable_count())
+    and all_only_advanced(before.rows, after.rows)
+    and nearest_went_first(before.rows, after.rows)
+}
+
 // Nothing else happens between these ticks, so one refresh can spend the power of them all.
-fn Device.tick(edit self, count: u16) { _ = @display.refresh(Int(count) * @power) }
+fn Device.tick(edit self, count: u16) {
+  claim is_refresh(old @display, @display, count * @power)
+  claim @display.page == old @display.page, @display.is_reflowing == old @display.is_reflowing
+  claim identical(self, Device { ..old self, display: @display })
+
+  _ = @display.refresh(Int(count) * @power)
+}
 
 // Runs the timer until it's canceled. It rests while no pin can move.
 pub fn run_timer() {

@@ -6,7 +6,7 @@ import ./page { Glyph, Line, Page, Position }
 import ./reflow
 import ./reflow_rules { is_reflowed, reflowed_at }
 import ./refusal { Refusal }
-import ./row { Row, row_only_advanced }
+import ./row { Row, moved_pins_were_movable, pins_moved_in_row, row_only_advanced }
 
 pub type Display {
   pub readonly page: Page,
@@ -236,21 +236,59 @@ pub spec fn describes(request: CursorRequest, above: Cell) -> Bool {
 // The pins that are really up, with a byte for each cell in reading order.
 pub fn Display.pins(self) -> List<u8> { @rows.flat_map(row => row.cells.map(cell => cell.pins)) }
 
-pub fn Display.movable_count(self) -> Int { @rows.sum(row => row.movable_count()) }
+pub fn Display.movable_count(self) -> Int {
+  claim never panics
+
+  @rows.sum(row => row.movable_count())
+}
 
 pub fn Display.held_count(self) -> Int {
   @rows.sum(row => row.cells.sum(cell => cell.held_pins().count_ones()))
 }
 
+// How many pins are up in one and down in the other.
+pub spec fn pins_moved(before: [Row], after: [Row]) -> Int {
+  range_list(0, min(before.size, after.size)).sum(at => pins_moved_in_row(before[at], after[at]))
+}
+
+pub spec fn all_only_advanced(before: [Row], after: [Row]) -> Bool {
+  after.size == before.size and every at, row in after { row_only_advanced(before[at], row) }
+}
+
+spec fn has_finger(row: Row) -> Bool {
+  any cell in row.cells { cell.finger is not none }
+}
+
+// Some finger is closer to the row `near` than every finger is to the row `far`.
+spec fn is_nearer(rows: [Row], near: Int, far: Int) -> Bool {
+  any touched, row in rows {
+    has_finger(row) and every other, other_row in rows {
+      if has_finger(other_row) { (near - touched).abs() < (far - other).abs() }
+    }
+  }
+}
+
+// A row only changed if every row that's nearer a finger has no pin left that can move.
+pub spec fn nearest_went_first(before: [Row], after: [Row]) -> Bool {
+  after.size == before.size and every near in 0..after.size {
+    every far in 0..after.size {
+      if is_nearer(before, near, far) and after[far] != before[far] {
+        every cell in after[near].cells { cell.movable_pins() == 0 }
+      }
+    }
+  }
+}
+
 // Moves up to `power` pins toward their targets, and returns how many moved.
 pub fn Display.refresh(edit self, power: Size) -> Size {
   // No more pins move than there's power for, and no power is wasted while a pin could move.
+  claim result == pins_moved(old @rows, @rows)
   claim result == min(power, old @movable_count())
   claim @movable_count() == old @movable_count() - result
 
   // A pin only ever moves to where the newest text wants it.
   claim @page == old @page
-  claim every at, row in @rows { row_only_advanced((old @rows)[at], row) }
+  claim all_only_advanced(old @rows, @rows)
 
   // A row is only given power once every row that's nearer a finger has no pin left that can move.
   claim every near in 0..@rows.size {
@@ -262,12 +300,16 @@ pub fn Display.refresh(edit self, power: Size) -> Size {
     }
   }
 
+  claim nearest_went_first(old @rows, @rows)
+
   distances = @finger_distances()
   order = List.filled_by(@rows.size, at => at).sorted_by(at => distances[at])
+  spec movable = @rows.sum(row => row.movable_count())
+  prove movable == @movable_count()
   var moved: Size = 0
   for turn, at in order {
     invariant moved <= power and @rows.size == (old @rows).size
-    invariant @rows.sum(row => row.movable_count()) == old @movable_count() - moved
+    invariant @rows.sum(row => row.movable_count()) == movable - moved
     invariant every later in turn..order.size { @rows[order[later]] == (old @rows)[order[later]] }
     invariant moved == power
       or every earlier in 0..turn { @rows[order[earlier]].movable_count() == 0 }
@@ -281,5 +323,40 @@ pub fn Display.refresh(edit self, power: Size) -> Size {
     moved += @rows[at].drive(power - moved)
   }
 
+  prove every at in 0..@rows.size { order.has(at) }
+  prove moved == power or every row in @rows { row.movable_count() == 0 }
+  prove moved == power or @rows.sum(row => row.movable_count()) == 0
+  prove @rows.sum(row => row.movable_count()) >= 0
+  prove moved == min(power, movable)
+  prove every near in 0..@rows.size {
+    every far in 0..@rows.size {
+      if distances[near] < distances[far] and @rows[far] != (old @rows)[far] {
+        @rows[near].movable_count() == 0
+      }
+    }
+  }
+
+  prove all_only_advanced(old @rows, @rows)
+  proof moves_add_up(old @rows, @rows)
+  prove every near in 0..@rows.size {
+    every far in 0..@rows.size {
+      if is_nearer(old @rows, near, far) { distances[near] < distances[far] }
+    }
+  }
+
   moved
+}
+
+proof fn moves_add_up(before: [Row], after: [Row]) {
+  require all_only_advanced(before, after)
+
+  claim pins_moved(before, after)
+    == before.sum(row => row.movable_count()) - after.sum(row => row.movable_count())
+
+  prove every at in 0..after.size {
+    pins_moved_in_row(before[at], after[at])
+      == before[at].movable_count() - after[at].movable_count()
+  } by {
+    moved_pins_were_movable(before[at], after[at])
+  }
 }

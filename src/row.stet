@@ -8,7 +8,8 @@ pub data Row { cells: List<Cell> }
 pub fn Row.new(columns: ColumnCount) -> Row { Row { cells: List.filled(columns, Cell()) } }
 
 pub fn Row.movable_count(self) -> Int {
-  claim result >= 0
+  claim 0 <= result <= 8 * @cells.size
+  claim (result == 0) == every cell in @cells { cell.movable_pins() == 0 }
 
   @cells.sum(cell => cell.movable_count())
 }
@@ -31,6 +32,12 @@ pub spec fn row_only_advanced(before: Row, after: Row) -> Bool {
     and every at, cell in after.cells { only_advanced(before.cells[at], cell) }
 }
 
+// How many pins are up in one and down in the other.
+pub spec fn pins_moved_in_row(before: Row, after: Row) -> Int {
+  range_list(0, min(before.cells.size, after.cells.size))
+    .sum(at => (before.cells[at].pins ^ after.cells[at].pins).count_ones())
+}
+
 // Moves as many pins as there's power for, from left to right, and returns how many moved.
 pub fn Row.drive(edit self, power: Size) -> Size {
   claim result == min(power, old @movable_count())
@@ -42,6 +49,25 @@ pub fn Row.drive(edit self, power: Size) -> Size {
   for at in 0..@cells.size { moved += @cells[at].drive(power - moved) }
 
   moved
+}
+
+pub proof fn moved_pins_were_movable(before: Row, after: Row) {
+  require row_only_advanced(before, after)
+
+  claim pins_moved_in_row(before, after) == before.movable_count() - after.movable_count()
+
+  prove every at in 0..after.cells.size {
+    (before.cells[at].pins ^ after.cells[at].pins).count_ones()
+      == before.cells[at].movable_count() - after.cells[at].movable_count()
+  } by {
+    cell_moves_add_up(before.cells[at], after.cells[at])
+  }
+}
+
+proof fn cell_moves_add_up(before: Cell, after: Cell) {
+  require only_advanced(before, after)
+
+  claim (before.pins ^ after.pins).count_ones() == before.movable_count() - after.movable_count()
 }
 
 test "power that one cell doesn't need goes to the next" {

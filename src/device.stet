@@ -2,7 +2,10 @@
 // draft, so one that's refused leaves the device as it was.
 import shared_state { SharedState, Visitor }
 import tasks
-import ./display { Display, all_only_advanced, all_stood_still, nearest_went_first, pins_moved }
+import ./display {
+  Display, all_only_advanced, all_stood_still, failures_of, fingers_of, nearest_went_first,
+  pins_moved, with_cell_at,
+}
 import ./geometry { ColumnCount, RowCount }
 import ./journal { Journal, Notice }
 import ./keyboard { Keyboard }
@@ -27,6 +30,14 @@ pub type Device {
   journal: Journal = Journal(),
 }
   claim every method { @power == old @power and @pace == old @pace }
+
+  // No row ever goes back to an older revision, or has two texts under one revision.
+  claim every method {
+    every row, before in old @display.page.lines {
+      @display.page.lines.get(row) is some(after)
+        and (after == before or after.revision > before.revision)
+    }
+  }
 
 fn Device.visit_tables(edit self, edit visitor: Visitor) { @journal.visit_tables(edit visitor) }
 
@@ -64,6 +75,34 @@ fn Device.apply(edit self, command: Command) fails Refusal {
   } else {
     all_stood_still(old @display.rows, @display.rows)
   }
+
+  // Only a newer write changes the text, and it always replaces just its own row.
+  spec lines = old @display.page.lines
+  claim if command is :write(row, line)
+      and row < lines.size
+      and line.revision > lines[row].revision {
+    succeeds and @display.page.lines == lines.with_item_at(row, line)
+  } else {
+    @display.page.lines == lines and (fails or command is not :write(_, _))
+  }
+
+  // Fingers, failures and reflowing stay just as callers last set them.
+  claim fingers_of(@display.rows)
+    == if command is :set_finger(spot, finger) {
+      with_cell_at(fingers_of(old @display.rows), spot, finger)
+    } else {
+      fingers_of(old @display.rows)
+    }
+
+  claim failures_of(@display.rows)
+    == if command is :set_failed(spot, is_failed) {
+      with_cell_at(failures_of(old @display.rows), spot, is_failed)
+    } else {
+      failures_of(old @display.rows)
+    }
+
+  claim @display.is_reflowing
+    == if command is :set_reflowing(is_on) { is_on } else { old @display.is_reflowing }
 
   match command {
     :write(row, line) => @display.write(row, line)

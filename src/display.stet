@@ -80,6 +80,9 @@ fn Display.check_spot(self, spot: Spot) fails Refusal {
 // ## Text
 
 pub fn Display.write(edit self, row: Size, take line: Line) fails Refusal {
+  spec lines = old @page.lines
+  claim succeeds == (row < lines.size and line.revision > lines[row].revision)
+  claim @page.lines == if succeeds { lines.with_item_at(row, line) } else { lines }
   claim all_stood_still(old @rows, @rows)
   claim fingers_of(@rows) == fingers_of(old @rows), failures_of(@rows) == failures_of(old @rows)
 

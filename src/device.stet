@@ -64,6 +64,7 @@ fn Device.apply(edit self, command: Command) fails Refusal {
   claim if not (old @keyboard.down).is_empty() and @keyboard.down.is_empty() {
     @journal.next_number == old @journal.next_number + 1
       and @journal.chords.get(old @journal.next_number) == old @keyboard.chord
+      and @journal.recorded == old @journal.recorded + [old @keyboard.chord]
   } else {
     identical(@journal, old @journal)
   }

@@ -3,12 +3,12 @@
 import shared_state { SharedState, Visitor }
 import tasks
 import ./display {
-  Display, all_only_advanced, all_stood_still, failures_of, fingers_of, nearest_went_first,
-  pins_moved, with_cell_at,
+  Display, all_only_advanced, all_stood_still, describes, failures_of, fingers_of,
+  nearest_went_first, pins_moved, with_cell_at,
 }
 import ./geometry { ColumnCount, RowCount }
 import ./journal { Journal, Notice }
-import ./keyboard { Keyboard }
+import ./keyboard { Chord, KeyId, Keyboard, only_key_changed }
 import ./protocol { Command, Query, Reply, Status }
 import ./refusal { Refusal }
 
@@ -69,6 +69,34 @@ fn Device.apply(edit self, command: Command) fails Refusal {
     identical(@journal, old @journal)
   }
 
+  // A chord holds just the keys that were pressed, and no other request disturbs it.
+  spec keyboard = old @keyboard
+  claim if fails {
+    @keyboard == keyboard
+  } else {
+    match command {
+      :press(key) => only_key_changed(keyboard, @keyboard, key)
+        and is_added(key, keyboard.chord, @keyboard.chord, @display)
+      :release(key) => only_key_changed(keyboard, @keyboard, key)
+        and (@keyboard.down.is_empty() or @keyboard.chord == keyboard.chord)
+      :release_all => @keyboard.down.is_empty()
+      else => @keyboard == keyboard
+    }
+  }
+
+  // Keys, fingers, failures and reflowing are only refused for the reasons in the protocol.
+  claim match command {
+    :press(:numbered(number)) => succeeds == not keyboard.down.has(:numbered(number))
+    :press(:cursor(spot)) => succeeds
+      == (@display.has_cell(spot)
+        and not keyboard.down.has(:cursor(spot))
+        and (keyboard.chord.has_cursor(spot) or keyboard.chord.cursors.size < 128))
+    :release(key) => succeeds == keyboard.down.has(key)
+    :set_finger(spot, _) | :set_failed(spot, _) => succeeds == @display.has_cell(spot)
+    :release_all | :set_reflowing(_) => succeeds
+    :write(_, _) | :tick(_) => true
+  }
+
   // Pins only move in a tick, and a caller can only ask for one when there's no timer.
   claim if command is :tick(_) { succeeds == (@pace is :manual) }
   claim if command is :tick(count) and succeeds {
@@ -119,6 +147,21 @@ fn Device.apply(edit self, command: Command) fails Refusal {
       if @pace is not :manual { fail Refusal.not_manual }
       @tick(count)
     }
+  }
+}
+
+// The chord took in this key. A cursor key brings what's above it, the first time that it's
+// pressed.
+spec fn is_added(key: KeyId, before: Chord, after: Chord, display: Display) -> Bool {
+  match key {
+    :numbered(number) => after == Chord { ..before, keys: before.keys | (u16(1) << number) }
+    :cursor(spot) if before.has_cursor(spot) => after == before
+    :cursor(spot) => after.keys == before.keys
+      and after.cursors.last() is some(request)
+      and after.cursors == before.cursors + [request]
+      and request.spot == spot
+      and display.has_cell(spot)
+      and describes(request, display.rows[spot.row].cells[spot.column])
   }
 }
 

@@ -25,9 +25,23 @@ pub type Keyboard {
 
 pub fn Keyboard.new() -> Keyboard { Keyboard {} }
 
+// This key went down or came up, and no other did.
+pub spec fn only_key_changed(before: Keyboard, after: Keyboard, key: KeyId) -> Bool {
+  every other: KeyId {
+    (after.down.has(other) != before.down.has(other)) == (other == key)
+  }
+}
+
+pub spec fn Chord.has_cursor(self, spot: Spot) -> Bool {
+  @cursors.any(request => request.spot == spot)
+}
+
 pub fn Keyboard.press(edit self, number: KeyNumber) fails Refusal {
   claim succeeds == not (old @down).has(:numbered(number))
-  claim if succeeds { @down.has(:numbered(number)) }
+  claim if succeeds {
+    @down.has(:numbered(number)) and only_key_changed(old self, self, :numbered(number))
+  }
+
   claim if succeeds {
     @chord == Chord { ..old @chord, keys: old @chord.keys | (u16(1) << number) }
   }
@@ -37,9 +51,11 @@ pub fn Keyboard.press(edit self, number: KeyNumber) fails Refusal {
 }
 
 pub fn Keyboard.press_cursor(edit self, request: CursorRequest) fails Refusal {
-  spec was_in_chord = (old @chord.cursors).any(other => other.spot == request.spot)
+  spec was_in_chord = (old @chord).has_cursor(request.spot)
+  spec key = KeyId.cursor(request.spot)
 
-  claim if succeeds { @down.has(:cursor(request.spot)) }
+  claim succeeds == (not (old @down).has(key) and (was_in_chord or (old @chord.cursors).size < 128))
+  claim if succeeds { @down.has(key) and only_key_changed(old self, self, key) }
   claim @chord.keys == old @chord.keys
   claim @chord.cursors
     == if succeeds and not was_in_chord {

@@ -51,6 +51,9 @@ pub fn new(rows: RowCount, columns: ColumnCount, power: Power, pace: Pace) -> Sh
 // ## Commands
 
 pub fn carry_out(command: Command) fails Refusal {
+  claim before Device.apply(_, applied) { applied == command }
+  claim if succeeds { Device.apply returned _ }
+
   shared_state.change(Shared, (device, tx) => {
     chords_before = device.journal.next_number
     device.apply(command)
@@ -186,6 +189,8 @@ fn Device.tick(edit self, count: u16) {
 
 // Runs the timer until it's canceled. It rests while no pin can move.
 pub fn run_timer() {
+  claim before Device.tick(_, count) { count == 1 }
+
   :timed(length) = shared_state.read(Shared, device => device.pace) else return
   while device_changed.wait_until(forever, has_pins_to_move) and tasks.sleep(length) is :woke {
     shared_state.change(Shared, (device, _) => device.tick(1))
@@ -223,6 +228,17 @@ pub fn next_chord_number() -> Size {
 
 // Returns what's next for a listener at `place`, along with its place after that.
 pub fn notice_at(place: Size) -> (Notice, Size)? {
+  claim if result is some((notice, next_place)) {
+    match notice {
+      :chord(number, _) => number == place and next_place == place + 1
+      :lost(count) => count > 0 and next_place == place + count
+    }
+  }
+
+  claim if result is some((:chord(_, chord), _)) {
+    any Journal.next_notice(journal, _) returned _ { journal.recorded.get(place) == chord }
+  }
+
   shared_state.read(Shared, device => {
     var next_place = place
     notice = device.journal.next_notice(edit next_place) else return none

@@ -1,10 +1,14 @@
 // A simulated multiline braille display, which callers drive with binary frames over TCP.
 import cli
 import net
+import shared_state
 import tasks
 import server/listener
 import ./device { Pace, Power, Shared, TickLength }
 import ./geometry { ColumnCount, RowCount }
+import ./cell
+import ./journal
+import ./page
 import ./talk
 
 // Simulates a multiline braille display.
@@ -16,6 +20,12 @@ data Options is cli.Cli {
   tick: TickLength = 10ms,    // how long a tick takes
   manual: Bool,               // tick only when a caller asks, so that tests repeat exactly
 }
+
+// The device only changes by a request or on the timer, and its pins only move in a tick.
+claim never uses shared_state.change except [device.carry_out, device.run_timer]
+claim never uses cell.Cell.drive except [device.Device.tick]
+claim never uses page.Page.write except [device.Device.apply]
+claim never uses journal.Journal.record except [device.Device.apply]
 
 // The exit code is 2 for a bad option, and 1 for any other failure.
 fn main() {

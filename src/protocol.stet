@@ -2,6 +2,7 @@
 // payload of that size. Numbers are big-endian.
 import cursor { Cursor }
 import ./cell { Finger }
+import ./display { CursorRequest }
 import ./geometry { Spot, max_cells }
 import ./journal { Notice }
 import ./keyboard { Chord, KeyId, KeyNumber }
@@ -130,7 +131,40 @@ fn status_payload(status: Status) -> List<u8> {
   payload
 }
 
+// A client that reads these ten bytes as README.md says to gets this request.
+spec fn spells_cursor(bytes: [u8], request: CursorRequest) -> Bool {
+  bytes.size == 10
+    and bytes[0] == request.spot.row
+    and bytes[1] == request.spot.column
+    and bytes[2] == match request.condition {
+      :settled => 0
+      :changing => 1
+      :failed => 2
+    }
+    and match request.source {
+      none => bytes[3] == 255
+      some(source) => bytes[3] == source.row
+        and big_endian(bytes[4..6]) == source.offset
+        and big_endian(bytes[6..]) == source.revision
+    }
+}
+
+spec fn spells_chord(payload: [u8], number: Int, chord: Chord) -> Bool {
+  payload.size == 10 + 10 * chord.cursors.size
+    and big_endian(payload[..8]) == number
+    and big_endian(payload[8..10]) == chord.keys
+    and every at, request in chord.cursors {
+      spells_cursor(payload[10 * at + 10..10 * at + 20], request)
+    }
+}
+
 pub fn encode_notice(notice: Notice) -> List<u8> {
+  claim result.size >= 3 and big_endian(result[1..3]) == result.size - 3
+  claim match notice {
+    :chord(number, chord) => result[0] == 'c' and spells_chord(result[3..], number, chord)
+    :lost(count) => result[0] == 'l' and result.size == 11 and big_endian(result[3..]) == count
+  }
+
   match notice {
     :chord(number, chord) => framed('c', chord_payload(number, chord))
     :lost(count) => framed('l', u64(count).be_bytes())
@@ -141,20 +175,30 @@ pub fn encode_notice(notice: Notice) -> List<u8> {
 const no_source = Position { row: 255, offset: 0, revision: 0 }
 
 fn chord_payload(number: Size, chord: Chord) -> List<u8> {
+  claim spells_chord(result, number, chord)
+
   var payload = List<u8>()
   payload.put_be64(u64(number))
   payload.put_be16(chord.keys)
-  for request in chord.cursors {
+  for at, request in chord.cursors {
+    invariant spells_chord(payload, number, Chord { ..chord, cursors: chord.cursors[..at] })
+
+    spec before = payload
     source = request.source else no_source
     payload.extend([request.spot.row, request.spot.column, request.condition.code, u8(source.row)])
     payload.put_be16(u16(source.offset))
     payload.put_be32(source.revision)
+    prove payload[..before.size] == before
+    prove spells_cursor(payload[before.size..], request)
   }
 
   payload
 }
 
 fn framed(kind: u8, payload: [u8]) -> List<u8> {
+  claim result.size == 3 + payload.size
+  claim result[0] == kind and big_endian(result[1..3]) == payload.size and result[3..] == payload
+
   var bytes: List<u8> = [kind]
   bytes.put_be16(u16(payload.size))
   bytes.extend(payload)

@@ -42,6 +42,26 @@ pub fn handle_connection(edit connection: listener.Connection) fails listener.En
 }
 
 fn send_chords(edit connection: listener.Connection, edit place: Size) fails listener.EndReason {
+  // What's sent is the notice that was just read, and each one that's read is sent once.
+  claim before listener.Connection.send(_, bytes) {
+    last device.notice_at returned some((notice, _)) and bytes == protocol.encode_notice(notice)
+  }
+
+  claim before device.notice_at(_) {
+    listener.Connection.send.calls.size == device.notice_at.calls.size
+  }
+
+  // Each read starts where the last one ended, until there's nothing left.
+  claim before device.notice_at(from) {
+    if device.notice_at called {
+      last device.notice_at returned some((_, next_place)) and from == next_place
+    } else {
+      from == old place
+    }
+  }
+
+  claim if succeeds { last device.notice_at(from) returned none and from == place }
+
   while device.notice_at(place) is some((notice, next_place)) {
     connection.send(protocol.encode_notice(notice))
     place = next_place

@@ -1,6 +1,7 @@
 // Compares the device with a slow model, which moves one pin and places one word at a time.
 import random
 import ./cell { Condition, Finger }
+import ./display { CursorRequest }
 import ./geometry { Spot }
 import ./page { Line, Position }
 
@@ -17,7 +18,26 @@ data ModelCell {
   is_failed: Bool = false,
 }
 
-data Model { lines: List<Line>, cells: List<ModelCell>, is_reflowing: Bool = false }
+data Model {
+  lines: List<Line>,
+  cells: List<ModelCell>,
+  is_reflowing: Bool = false,
+  down: List<KeyId> = [],
+  struck: List<KeyId> = [],  // the keys that have gone down since all were last up
+  typing: Chord = Chord {},
+  chords: List<Chord> = [],
+}
+
+fn Model.new() -> Model {
+  Model { lines: List.filled(height, Line {}), cells: List.filled(height * width, ModelCell {}) }
+}
+
+fn spot_of(at: Int) -> Spot { Spot { row: u8(at / width), column: u8(at % width) } }
+
+fn index_of(spot: Spot) -> Int fails Refusal {
+  if spot.row >= height or spot.column >= width { fail Refusal.out_of_range }
+  spot.row * width + spot.column
+}
 
 fn Model.put(edit self, at: Int, row: Size, offset: Size) {
   @cells[at].wanted = @lines[row].patterns[offset]
@@ -100,78 +120,134 @@ fn Model.move_one_pin(edit self) {
   if candidates.min() is some((_, at, pin)) { @cells[at].pins ^= pin }
 }
 
-// Returns whether the command was accepted.
-fn Model.apply(edit self, command: Command) -> Bool {
+fn Model.cursor_request(self, at: Int) -> CursorRequest {
+  cell = @cells[at]
+  spot = spot_of(at)
+  if cell.is_failed {
+    return CursorRequest { spot, condition: :failed, source: cell.wanted_source }
+  }
+
+  condition: Condition = if cell.pins == cell.wanted { :settled } else { :changing }
+  CursorRequest { spot, condition, source: cell.read_source }
+}
+
+fn Model.press(edit self, key: KeyId) fails Refusal {
+  if @down.has(key) { fail Refusal.key_already_down }
+  if not @struck.has(key) {
+    match key {
+      :numbered(number) => @typing.keys += u16(2.pow(number))
+      :cursor(spot) => @typing.cursors.push(@cursor_request(index_of(spot)))
+    }
+  }
+
+  @down.push(key)
+  @struck.push(key)
+}
+
+fn Model.apply(edit self, command: Command) fails Refusal {
   match command {
     :write(row, line) => {
-      if line.revision <= @lines[row].revision { return false }
+      if row >= height { fail Refusal.out_of_range }
+      if line.revision <= @lines[row].revision { fail Refusal.superseded }
       @lines[row] = line
     }
     :tick(count) => for _ in 0..Int(count) * pins_per_tick { @move_one_pin() }
-    :set_finger(spot, finger) =>
-      @cells[spot.row * width + spot.column].pressed = finger?.pressed_pins
-    :set_failed(spot, is_failed) => @cells[spot.row * width + spot.column].is_failed = is_failed
+    :set_finger(spot, finger) => @cells[index_of(spot)].pressed = finger?.pressed_pins
+    :set_failed(spot, is_failed) => @cells[index_of(spot)].is_failed = is_failed
     :set_reflowing(is_reflowing) => @is_reflowing = is_reflowing
-    :press(_) | :release(_) | :release_all => panic("the model has no keys")
+    :press(key) => @press(key)
+    :release(key) => _ = @down.remove(@down.find(key) else fail Refusal.key_not_down)
+    :release_all => @down.clear()
+  }
+
+  if @down.is_empty() and not @struck.is_empty() {
+    @chords.push(replace(edit @typing, Chord {}))
+    @struck.clear()
   }
 
   @lay_out()
   for edit cell in @cells {
     if cell.pins == cell.wanted { cell.read_source = cell.wanted_source }
   }
-
-  true
 }
 
-// Few patterns and rising revisions, so that texts overlap and only some updates come late.
-fn random_command(edit rng: random.Rng, step: Int) -> Command {
-  spot = Spot { row: u8(rng.below(height)), column: u8(rng.below(width)) }
+// Looks for each character of the source among the working cells.
+fn Model.hidden_count(self) -> Int {
+  var hidden = 0
+  for row, line in @lines {
+    for offset, dots in line.patterns {
+      source = Position { row, offset, revision: line.revision }
+      has_cell = @cells.any(cell => not cell.is_failed and cell.wanted_source == source)
+      if dots != 0 and not has_cell { hidden += 1 }
+    }
+  }
+
+  hidden
+}
+
+fn Model.status(self) -> Status {
+  working = @cells.filter(cell => not cell.is_failed)
+  wrong = working.sum(cell => (cell.pins ^ cell.wanted).count_ones())
+  held = working.sum(cell => (cell.wanted & ~cell.pins & (cell.pressed else 0)).count_ones())
+  Status {
+    moving_pins: wrong - held,
+    held_pins: held,
+    hidden_characters: @hidden_count(),
+    revisions: @lines.map(line => line.revision),
+  }
+}
+
+// Now and then this is just off the display.
+fn random_spot(edit rng: random.Rng) -> Spot {
+  margin = if rng.below(8) == 0 { 1 } else { 0 }
+  Spot { row: u8(rng.below(height + margin)), column: u8(rng.below(width + margin)) }
+}
+
+// Few patterns and rising revisions, so that texts overlap and only some updates come late. Most
+// lifts and releases pick something that's down, or every row would soon have a finger on it, and
+// few chords would end.
+fn Model.random_command(self, edit rng: random.Rng, step: Int) -> Command {
+  spot = random_spot(edit rng)
+  key: KeyId = if rng.below(2) == 0 { :cursor(spot) } else { :numbered(u8(rng.below(16))) }
+  touched = List.filled_by(@cells.size, at => at).filter(at => @cells[at].pressed is not none)
   patterns: [u8; 6] = [0, 0, 0x01, 0x03, 0x1c, 0xff]
-  match rng.below(12) {
+  match rng.below(21) {
     0..=2 => {
       text = List.filled_by(rng.below(2 * width), _ => patterns[rng.below(6)])
-      :write(spot.row, Line { revision: u32(step + rng.below(30)), patterns: text })
+      :write(spot.row, Line { revision: u32(step + rng.below(50)), patterns: text })
     }
-    3 => :set_finger(Spot { ..spot, column: 1 }, Finger { pressed_pins: patterns[rng.below(6)] })
-    4 | 5 => :set_finger(Spot { ..spot, column: 1 }, none)
-    6 | 7 => :set_failed(spot, rng.below(3) == 0)
-    8 => :set_reflowing(rng.below(4) > 0)
+    3 => :set_finger(spot, Finger { pressed_pins: patterns[rng.below(6)] })
+    4 | 5 => :set_finger(rng.choice(touched).map(at => spot_of(at)) else spot, none)
+    6 => :set_finger(spot, none)
+    7 | 8 => :set_failed(spot, rng.below(3) == 0)
+    9 => :set_reflowing(rng.below(4) > 0)
+    10 | 11 => :press(key)
+    12 => :press(rng.choice(@struck) else key)
+    13..=15 => :release(rng.choice(@down) else key)
+    16 => :release(key)
+    17 => :release_all
     else => :tick(u16(rng.below(8)))
   }
 }
 
-test "the pins, the counts and every cursor key agree with the model" (seed: u64) {
-  var rng = random.new(seed)
+fn refusal_from(attempt: fn() fails Refusal) -> Refusal? {
+  attempt() catch refusal { return refusal }
+  none
+}
+
+test "the pins, the counts, every cursor key and the chords agree with the model" (seed: u64) {
+  var rng = random.new(seed), model = Model(), place: Size = 0
   var device = Device { display: Display(height, width), power: pins_per_tick, pace: :manual }
-  var model = Model {
-    lines: List.filled(height, Line {}),
-    cells: List.filled(height * width, ModelCell {}),
-  }
-
-  for step in 0..100 {
-    command = random_command(edit rng, step)
-    if model.apply(command) {
-      device.apply(command)
-    } else {
-      expect device.apply(command) fails :superseded
-    }
-
+  for step in 0..180 {
+    command = model.random_command(edit rng, step)
+    expect refusal_from(() => device.apply(command)) == refusal_from(() => model.apply(command))
     expect device.display.pins() == model.cells.map(cell => cell.pins)
-
-    working = model.cells.filter(cell => not cell.is_failed)
-    wrong = working.sum(cell => (cell.pins ^ cell.wanted).count_ones())
-    held = working.sum(cell => (cell.wanted & ~cell.pins & (cell.pressed else 0)).count_ones())
-    status = device.status()
-    expect status.held_pins == held and status.moving_pins == wrong - held
-
-    for at, cell in model.cells {
-      request = device.display.cursor_request(Spot { row: u8(at / width), column: u8(at % width) })
-      if cell.is_failed {
-        expect request.condition == :failed and request.source == cell.wanted_source
-      } else {
-        condition: Condition = if cell.pins == cell.wanted { :settled } else { :changing }
-        expect request.condition == condition and request.source == cell.read_source
-      }
+    expect device.status() == model.status()
+    for at in 0..model.cells.size {
+      expect device.display.cursor_request(spot_of(at)) == model.cursor_request(at)
     }
+
+    expected = model.chords.get(place).map(chord => Notice.chord(place, chord))
+    expect device.journal.next_notice(edit place) == expected
   }
 }

@@ -1,7 +1,12 @@
 // These tests run the real main on a simulated network and clock. They spell out the protocol's
 // bytes, and share no code with the server's own encoder.
+import random
 import tasks
 import server/scenarios { checkpoint, close, send_sigterm, wait, write_bytes }
+import ./display { CursorRequest }
+import ./keyboard { KeyId }
+import ./protocol { Command, Status }
+import ./slow_model { Model, height, pins_per_tick, width }
 
 with scenarios
 
@@ -395,4 +400,82 @@ test "cursor keys join a chord with what was above them when they first went dow
     cursors = concat([[0, 1, settled], source(0, 1, 1), [0, 0, settled], source(0, 0, 2)])
     expect send("a", listen_from(0)) == listening(0) + chord(0, 0x100, cursors)
   })
+}
+
+// ## Against the slow model
+
+fn key_bytes(key: KeyId) -> List<u8> {
+  match key {
+    :numbered(number) => [number]
+    :cursor(spot) => [spot.row, spot.column]
+  }
+}
+
+fn command_frame(command: Command) -> List<u8> {
+  match command {
+    :write(row, line) => write(u8(row), line.revision, line.patterns)
+    :tick(count) => tick(count)
+    :set_finger(spot, some(touch)) => finger(spot.row, spot.column, touch.pressed_pins)
+    :set_finger(spot, none) => lift(spot.row, spot.column)
+    :set_failed(spot, true) => break_cell(spot.row, spot.column)
+    :set_failed(spot, false) => repair_cell(spot.row, spot.column)
+    :set_reflowing(is_on) => reflow(is_on)
+    :press(key) => press(key_bytes(key))
+    :release(key) => release(key_bytes(key))
+    :release_all => frame('A', [])
+  }
+}
+
+fn status_frame(status: Status) -> List<u8> {
+  counts = concat([
+    u16(status.moving_pins).be_bytes(),
+    u16(status.held_pins).be_bytes(),
+    u32(status.hidden_characters).be_bytes(),
+  ])
+  frame('s', counts + status.revisions.flat_map(revision => concat([revision.be_bytes()])))
+}
+
+fn cursor_bytes(request: CursorRequest) -> List<u8> {
+  condition: u8 = match request.condition {
+    :settled => settled
+    :changing => changing
+    :failed => failed
+  }
+
+  position = request.source.map(at => source(u8(at.row), u16(at.offset), at.revision)) else nowhere
+  concat([[request.spot.row, request.spot.column, condition], position])
+}
+
+fn model_reply(edit model: Model, command: Command) -> List<u8> {
+  model.apply(command) catch refusal { return frame('x', [refusal.code]) }
+  frame('o', [])
+}
+
+test "every byte that the server sends agrees with the model" (seed: u64) {
+  scenarios.run(
+    main,
+    settings: [
+      "--port=8090",
+      "--manual",
+      "--rows={height}",
+      "--columns={width}",
+      "--power={pins_per_tick}",
+    ],
+    () => {
+      var rng = random.new(seed), model = Model()
+      expect send("a", listen_from(0)) == listening(0)
+      for step in 0..120 {
+        command = model.random_command(edit rng, step)
+        number = model.chords.size
+        var expected = model_reply(edit model, command)
+        if model.chords.get(number) is some(ended) {
+          expected += chord(u64(number), ended.keys, ended.cursors.flat_map(cursor_bytes))
+        }
+
+        expected += frame('p', model.cells.map(cell => cell.pins)) + status_frame(model.status())
+        expect send("a", concat([command_frame(command), frame('P', []), frame('S', [])]))
+          == expected
+      }
+    },
+  )
 }

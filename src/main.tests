@@ -76,6 +76,7 @@ const superseded = "x\0\x01\x03"
 const not_manual = "x\0\x01\x04"
 const key_already_down = "x\0\x01\x05"
 const key_not_down = "x\0\x01\x06"
+const too_many_keys = "x\0\x01\x07"
 
 // ## Frames and connections
 
@@ -185,6 +186,33 @@ test "the timer moves pins at a steady rate, and saves up no power while it rest
       expect pins()[0] == expected
       wait(10s)
     }
+  })
+}
+
+test "busy callers neither hurry the timer nor hold it up" {
+  with_timed_display(() => {
+    start = checkpoint()
+    script([write(0, 1, [0xff, 0xff, 0xff])])
+    for round in 1..=12 {
+      wait(3s)
+      replies = tasks.map_index(3, i => send("client-{i}", finger(1, u8(i), u8(round))))
+      expect replies.all(reply => reply == done)
+      ticks = (checkpoint().at - start.at) / 10_000
+      expect send("script", frame('P', []))[3..].sum(dots => dots.count_ones()) == 4 * ticks
+    }
+  })
+}
+
+test "by default there are 9 rows of 40 cells, and 8 pins move every 10 ms" {
+  scenarios.run(main, settings: ["--port=8090"], () => {
+    expect send("a", frame('I', [])) == frame('i', [9, 40, 0, 8])
+    start = checkpoint()
+    expect send("a", write(0, 1, List.filled(40, u8(0xff)))) == done
+    wait(55ms)
+    ticks = (checkpoint().at - start.at) / 10
+    expect 0 < ticks < 40
+    expect send("a", frame('P', []))[3..]
+      == List.filled_by(360, at => if at < ticks { u8(0xff) } else { 0 })
   })
 }
 
@@ -346,6 +374,30 @@ test "callers that release a chord's keys at once end it once" {
   })
 }
 
+test "listeners that join while chords are being typed get each one once" {
+  with_display(() => {
+    received = simulate(only: [], () => tasks.map_index(3, i => {
+      typing = press([0]) + release([0])
+      send("client-{i}", if i == 0 { typing + typing + typing } else { listen_from(0) })
+    }))
+
+    expected = concat([listening(0), chord(0, 1), chord(1, 1), chord(2, 1)])
+    expect received[0] == done.repeat(6)
+    for i in 1..3 { expect received[i] + send("client-{i}", []) == expected }
+  })
+}
+
+test "asking to listen again repeats no chord, and a refusal doesn't stop them" {
+  with_display(() => {
+    expect send("a", listen_from(0)) == listening(0)
+    script([press([0]), release([0])])
+    expect send("a", frame('E', [])) == chord(0, 1) + listening(1)
+    expect send("a", listen_from(2)) == out_of_range
+    script([press([1]), release([1])])
+    expect send("a", []) == chord(1, 2)
+  })
+}
+
 // ## Cursor keys
 
 const settled = 0
@@ -399,6 +451,16 @@ test "cursor keys join a chord with what was above them when they first went dow
     script([write(0, 2, [2, 2]), tick(1), press([0, 0]), press([0, 1]), frame('A', [])])
     cursors = concat([[0, 1, settled], source(0, 1, 1), [0, 0, settled], source(0, 0, 2)])
     expect send("a", listen_from(0)) == listening(0) + chord(0, 0x100, cursors)
+  })
+}
+
+test "a full chord refuses another cursor key, but not one that it already has" {
+  scenarios.run(main, settings: ["--port=8090", "--columns=128", "--manual"], () => {
+    script(List.filled_by(128, column => press([0, u8(column)])))
+    expect send("a", press([1, 0]) + release([1, 0])) == concat([too_many_keys, key_not_down])
+    script([release([0, 5]), press([0, 5]), frame('A', [])])
+    cursors = List.filled_by(128, column => concat([[0, u8(column), settled], nowhere]))
+    expect send("a", listen_from(0)) == listening(0) + chord(0, 0, cursors.join([]))
   })
 }
 

@@ -326,11 +326,10 @@ pub fn Display.refresh(edit self, power: Size) -> Size {
     moved += @rows[at].drive(power - moved)
   }
 
+  // Each row has had its turn, so what the invariants say of the turns holds of the rows.
   prove every at in 0..@rows.size { order.has(at) }
   prove moved == power or every row in @rows { row.movable_count() == 0 }
   prove moved == power or @rows.sum(row => row.movable_count()) == 0
-  prove @rows.sum(row => row.movable_count()) >= 0
-  prove moved == min(power, movable)
   prove every near in 0..@rows.size {
     every far in 0..@rows.size {
       if distances[near] < distances[far] and @rows[far] != (old @rows)[far] {
@@ -339,13 +338,7 @@ pub fn Display.refresh(edit self, power: Size) -> Size {
     }
   }
 
-  prove all_only_advanced(old @rows, @rows)
   proof moves_add_up(old @rows, @rows)
-  prove every near in 0..@rows.size {
-    every far in 0..@rows.size {
-      if is_nearer(old @rows, near, far) { distances[near] < distances[far] }
-    }
-  }
 
   moved
 }

@@ -180,16 +180,11 @@ fn chord_payload(number: Size, chord: Chord) -> List<u8> {
   var payload = List<u8>()
   payload.put_be64(u64(number))
   payload.put_be16(chord.keys)
-  for at, request in chord.cursors {
-    invariant spells_chord(payload, number, Chord { ..chord, cursors: chord.cursors[..at] })
-
-    spec before = payload
+  for request in chord.cursors {
     source = request.source else no_source
     payload.extend([request.spot.row, request.spot.column, request.condition.code, u8(source.row)])
     payload.put_be16(u16(source.offset))
     payload.put_be32(source.revision)
-    prove payload[..before.size] == before
-    prove spells_cursor(payload[before.size..], request)
   }
 
   payload

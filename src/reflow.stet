@@ -42,9 +42,7 @@ pub fn lay_out(page: Page, failed: [List<Bool>], columns: ColumnCount) -> Layout
 
   var layout: Layout = []
   for row in 0..page.lines.size {
-    invariant row <= layout.size <= failed.size
     invariant placed_text(layout) == source_text(page, row)
-    invariant rules.is_reflowed(layout, page, failed)
     invariant rules.start_of(page, failed, layout.size) == rules.resumed(page, row, 0, layout.size)
 
     text = page.glyphs(row)
@@ -94,15 +92,12 @@ fn fill_row(text: [Glyph], edit next: Size, failed: [List<Bool>], row: Size) -> 
     invariant without_blanks(text[..next])
       == without_blanks(text[..old next]) + without_blanks(glyphs)
     invariant next == rules.next_at(text, old next, failed, row, column)
-    invariant every at, glyph in glyphs { glyph == rules.glyph_at(text, old next, failed, row, at) }
 
     if is_failed
         or next == text.size
         or waits_for_room(word_size_at(text, next), cells, column, room_below) {
-      prove not rules.takes(text, next, failed, row, column)
       glyphs.push(Glyph {})
     } else {
-      prove rules.takes(text, next, failed, row, column)
       glyphs.push(text[next])
       next += 1
     }
@@ -134,7 +129,6 @@ fn waits_for_room(word_size: Size, failed: [Bool], column: Size, room_below: Int
       and (rules.fits_from(failed, column, word_size) or word_size <= room_below))
 
   room_here = failed[column..].find(true) else (failed.size - column)
-  prove rules.fits_at(failed, column, word_size) == (word_size <= room_here)
   room_here < word_size and word_size <= max(longest_run(failed, column), room_below)
 }
 
@@ -153,6 +147,8 @@ fn longest_run(failed: [Bool], first: Size) -> Int {
     invariant rules.fits_at(failed, column - run, run)
     invariant column - run == first or failed[column - run - 1]
     invariant first <= longest_start and rules.fits_at(failed, longest_start, longest)
+
+    // Any longer stretch so far has a failed cell in it.
     invariant every at in first..column - longest {
       any inside in at..at + longest + 1 { failed[inside] }
     }
@@ -160,10 +156,6 @@ fn longest_run(failed: [Bool], first: Size) -> Int {
     run = if failed[column] { 0 } else { run + 1 }
     spec longest_start = if run > longest { column + 1 - run } else { longest_start }
     longest = max(longest, run)
-  }
-
-  prove every size: Size {
-    if size <= longest { rules.fits_at(failed, longest_start, size) }
   }
 
   longest

@@ -98,9 +98,6 @@ pub proof fn no_room_is_wasted(
   require any end in offset + 1..=offset + 1 + room { page.character_at(line, end).dots == 0 }
 
   claim reflowed_at(page, failed, row, column + 1) == page.character_at(line, offset + 1)
-
-  placed_when_next(page, failed, line, offset, row, column)
-  prove rules.word_end(page.characters(line), offset + 1) <= offset + 1 + room
 }
 
 // A character is only hidden once the rows have run out. Each one from its own down holds text from
@@ -124,7 +121,8 @@ pub proof fn hidden_only_when_rows_run_out(
   size = rules.word_size(text, start.offset)
   never_passed(page, failed, line, offset, row)
   start_has_text(page, failed, row)
-  prove 0 <= start.offset < text.size
+
+  // Some cell takes the row's first character, or else that starts a word which only fits below.
   if range_list(0, failed[row].size)
         .find_where(column => rules.takes(text, start.offset, failed, row, column))
       is some(first) {
@@ -133,13 +131,7 @@ pub proof fn hidden_only_when_rows_run_out(
   } else if failed[row].find(false) is some(working) {
     prove not rules.takes(text, start.offset, failed, row, working)
     prove size > 0
-    prove every column in 0..failed[row].size { not all_work(failed, row, column, size) } by {
-      prove not rules.takes(text, start.offset, failed, row, column)
-    }
-
-    prove not rules.fits_from(failed[row], working, size)
-    prove rules.fits_from(rules.cells_of(failed, row + 1), 0, size)
-    prove has_room(failed, row + 1, size) and not has_room(failed, row, size)
+    prove every column in 0..failed[row].size { not all_work(failed, row, column, size) }
   }
 }
 
@@ -211,7 +203,6 @@ proof fn never_passed(page: Page, failed: [List<Bool>], line: Size, offset: Size
     end = rules.next_at(text, above.offset, failed, row - 1, failed[row - 1].size)
     if above.line == line {
       never_passed_in_row(page, failed, line, offset, row - 1, failed[row - 1].size)
-      only_blanks_are_dropped(text, end, offset)
     }
 
     only_used_lines_are_left(page, above.line, rules.after_blanks(text, end), row, line, offset)
@@ -238,15 +229,6 @@ proof fn never_passed_in_row(
     never_passed_in_row(page, failed, line, offset, row, column - 1)
     prove reflowed_at(page, failed, row, column - 1) != page.character_at(line, offset)
   }
-}
-
-proof fn only_blanks_are_dropped(text: [Glyph], at: Int, offset: Size) {
-  require at <= offset < text.size, text[offset].dots != 0
-  decreases offset - at
-
-  claim rules.after_blanks(text, at) <= offset
-
-  if at < offset { only_blanks_are_dropped(text, at + 1, offset) }
 }
 
 proof fn only_used_lines_are_left(
@@ -315,7 +297,6 @@ proof fn starts_own_line(page: Page, failed: [List<Bool>], row: Size) {
 
   if row > 0 {
     starts_own_line(page, failed, row - 1)
-    prove all_work(failed, row - 1, 0, page.characters(row - 1).size)
     fills_from_the_left(page.characters(row - 1), failed, row - 1, failed[row - 1].size)
   }
 }

@@ -1,5 +1,7 @@
 // What the reflow rules mean for a reader. These claims are worded without the rules' own terms, so
 // that a mistake in one of those would break them.
+part proofs/reflow_promises
+
 import ./page { Glyph, Page }
 import ./reflow_rules as rules
 import ./reflow_rules { reflowed_at }
@@ -143,160 +145,4 @@ pub proof fn text_that_fits_stays_put(page: Page, failed: [List<Bool>], row: Siz
 
   starts_own_line(page, failed, row)
   fills_from_the_left(page.characters(row), failed, row, column)
-}
-
-// ## Lemmas
-
-proof fn placed_when_next(
-  page: Page,
-  failed: [List<Bool>],
-  line: Size,
-  offset: Size,
-  row: Size,
-  column: Size,
-) {
-  spec start = rules.start_of(page, failed, row)
-
-  require page.character_at(line, offset).source is not none
-  require reflowed_at(page, failed, row, column) == page.character_at(line, offset)
-
-  claim start.line == line
-  claim rules.next_at(page.characters(line), start.offset, failed, row, column) == offset
-  claim rules.takes(page.characters(line), offset, failed, row, column)
-}
-
-proof fn word_carries_on(
-  text: [Glyph],
-  start: Int,
-  failed: [List<Bool>],
-  row: Size,
-  column: Size,
-  offset: Size,
-  count: Int,
-) {
-  require rules.next_at(text, start, failed, row, column) == offset
-  require rules.takes(text, offset, failed, row, column)
-  require count >= 0, all_work(failed, row, column, count + 1)
-  require offset + count < text.size, every at in offset..offset + count { text[at].dots != 0 }
-  decreases count
-
-  claim rules.next_at(text, start, failed, row, column + count) == offset + count
-  claim rules.takes(text, offset + count, failed, row, column + count)
-
-  if count > 0 {
-    word_carries_on(text, start, failed, row, column, offset, count - 1)
-  }
-}
-
-proof fn never_passed(page: Page, failed: [List<Bool>], line: Size, offset: Size, row: Size) {
-  spec start = rules.start_of(page, failed, row)
-
-  require is_hidden(page, failed, line, offset), row <= failed.size
-  decreases row
-
-  claim start.line < line or (start.line == line and start.offset <= offset)
-
-  if row > 0 {
-    never_passed(page, failed, line, offset, row - 1)
-    above = rules.start_of(page, failed, row - 1)
-    text = page.characters(above.line)
-    end = rules.next_at(text, above.offset, failed, row - 1, failed[row - 1].size)
-    if above.line == line {
-      never_passed_in_row(page, failed, line, offset, row - 1, failed[row - 1].size)
-    }
-
-    only_used_lines_are_left(page, above.line, rules.after_blanks(text, end), row, line, offset)
-  }
-}
-
-proof fn never_passed_in_row(
-  page: Page,
-  failed: [List<Bool>],
-  line: Size,
-  offset: Size,
-  row: Size,
-  column: Int,
-) {
-  spec start = rules.start_of(page, failed, row)
-
-  require is_hidden(page, failed, line, offset), row < failed.size, 0 <= column <= failed[row].size
-  require start.line == line, start.offset <= offset
-  decreases column
-
-  claim rules.next_at(page.characters(line), start.offset, failed, row, column) <= offset
-
-  if column > 0 {
-    never_passed_in_row(page, failed, line, offset, row, column - 1)
-    prove reflowed_at(page, failed, row, column - 1) != page.character_at(line, offset)
-  }
-}
-
-proof fn only_used_lines_are_left(
-  page: Page,
-  from_line: Int,
-  from_offset: Int,
-  row: Size,
-  line: Size,
-  offset: Size,
-) {
-  spec start = rules.resumed(page, from_line, from_offset, row)
-
-  require offset < page.characters(line).size
-  require from_line < line or (from_line == line and from_offset <= offset)
-  decreases line - from_line
-
-  claim start.line < line or (start.line == line and start.offset <= offset)
-
-  if from_line < line {
-    only_used_lines_are_left(page, from_line + 1, 0, row, line, offset)
-  }
-}
-
-proof fn start_has_text(page: Page, failed: [List<Bool>], row: Size) {
-  spec start = rules.start_of(page, failed, row)
-
-  decreases row
-
-  claim start.offset >= 0
-  claim start.offset < page.characters(start.line).size or start.line >= row
-
-  if row > 0 { start_has_text(page, failed, row - 1) }
-}
-
-proof fn waits_until_taken(
-  text: [Glyph],
-  start: Int,
-  failed: [List<Bool>],
-  row: Size,
-  column: Int,
-) {
-  require column >= 0,
-    every earlier in 0..column { not rules.takes(text, start, failed, row, earlier) }
-  decreases column
-
-  claim rules.next_at(text, start, failed, row, column) == start
-
-  if column > 0 { waits_until_taken(text, start, failed, row, column - 1) }
-}
-
-proof fn fills_from_the_left(text: [Glyph], failed: [List<Bool>], row: Size, column: Int) {
-  require column >= 0, all_work(failed, row, 0, text.size)
-  decreases column
-
-  claim rules.next_at(text, 0, failed, row, column) == min(column, text.size)
-  claim if column < text.size { rules.takes(text, column, failed, row, column) }
-
-  if column > 0 { fills_from_the_left(text, failed, row, column - 1) }
-}
-
-proof fn starts_own_line(page: Page, failed: [List<Bool>], row: Size) {
-  require every line in 0..row { all_work(failed, line, 0, page.characters(line).size) }
-  decreases row
-
-  claim rules.start_of(page, failed, row) == rules.Progress { line: row, offset: 0 }
-
-  if row > 0 {
-    starts_own_line(page, failed, row - 1)
-    fills_from_the_left(page.characters(row - 1), failed, row - 1, failed[row - 1].size)
-  }
 }

@@ -1,10 +1,11 @@
 # Notes
 
 ## Open questions about the spec
-- **What makes an update newer?** Updates from two connections can arrive in either order, so the caller gives each a revision, and for each row the highest wins. Callers that share a row have to share its numbering.
+- **What makes an update newer?** Updates from two connections can arrive in either order, so the caller gives each a revision, and for each row the highest wins. Callers that share a row have to share its numbering. Revisions don't wrap, so a row that's given the highest can't be written again until a restart.
 - **Which position does a cursor key report while its cell is changing?** That of the last character which the cell showed in full, since the reader can't have read the next one yet. The report says that the cell was changing.
 - **Does "exactly once" cover a dropped connection?** It's taken to. Chords are numbered, and a listener says which number to start from. It doesn't cover a restart of the server, which saves nothing.
 - **Does retrying a held pin use power?** It's taken not to, as the pin doesn't move. Otherwise a resting finger could stall the whole display.
+- **May reflowing hide text while working cells are empty?** It's taken that it may. Words are kept whole and each source row starts a new row, even if that pushes the end of the text past the bottom. The status counts what's hidden.
 
 ## Rules that must always hold
 1. A cursor key takes me to the character above it, even after the text has been reflowed.

@@ -61,11 +61,30 @@ A cursor request is the key's row and column, the condition of the cell above it
 NOTES.md has the finer rules.
 
 ## What's proved
-- **Cursor keys.** Under a settled cell, any position that's reported is in the newest text, and the pattern there is exactly the pins that are up. A settled cell with a pin up always has a position.
-- **Nearest rows first.** A refresh moves no pin in a row while a row nearer a finger still has one that could move.
-- **Updates.** A row's text is replaced exactly when the revision is higher. No cell is ever aimed at superseded text, and a refresh only moves pins toward where they're aimed.
-- **Chords.** A chord is recorded once, under the next number, when its last key comes up, and nothing of it is left for the next one. Reading the record repeats no number, and passes over none without saying so.
-- **Power and fingers.** A refresh moves as many pins as it's given power for, or all that can move if that's fewer. It never raises a pin that a finger presses on, or moves one of a failed cell. In a working cell with no finger, every wrong pin can move.
-- **Reflowing.** No text is given to a failed cell. Blanks aside, the characters are the source's, in order, and only the end of the text can be missing.
+These hold for each request once it's decoded, and for each tick of the timer. The compiler checks that nothing else changes the display.
 
-The rest is only tested. That includes the layout with reflowing off, where words break and how much text fits, the status counts, the frames' bytes, the timer's pace and each tick's share of power, and delivering the recorded chords to listeners. The pins and cursor positions are also compared with a slow model over random scripts.
+- **Cursor keys.** Under a settled or failed cell, the position is that of the character which the layout gives that cell in the newest text, if any. With reflowing off, that's the key's own row and column. A settled cell's pins are exactly that character's pattern. Under a changing cell, the position is that of the last character which the cell formed in full.
+- **Nearest rows first.** Ticks only change a row if they leave no pin that could move in a row nearer a finger.
+- **Updates.** A row's text is replaced exactly when a write to it has a higher revision, and nothing else changes the text. No cell is ever aimed at superseded text, and pins only move toward where they're aimed.
+- **Power.** A tick moves as many pins as the power allows, or all that can move if that's fewer. `T` gets the power of its count of ticks, and is refused while there's a timer. No other request moves a pin.
+- **Fingers and failures.** They stay as callers last set them. A pin that a finger presses on never rises, and a failed cell's pins never move. Every other wrong pin can move.
+- **Layout.** With reflowing off, each cell is given the character at its own row and column. With it on, each is given just what src/reflow_rules.stet says, and:
+  - No text is given to a failed cell. Blanks aside, the characters are the source's, in order, and only the end of the text can be missing.
+  - A word is only split if it fits on neither the rest of its row nor the row below.
+  - A source row carries on in the very next cell whenever there's room to reach a blank or its end. If each row fits where it was written, nothing moves.
+  - A character is only hidden once the rows have run out. Each row from its own down then holds earlier text (which may be blanks), or has no working cell, or has less room for a word than the row below it.
+- **Chords.** A chord holds just the keys that were pressed, each cursor key with what was above it when it first went down. It's recorded once, under the next number, when its last key comes up. The last 10,000 are kept unchanged.
+- **Listeners.** A listener that's catching up is sent the chord that was recorded under each number, once and in order, in the bytes given above. It only loses chords if it's more than 10,000 behind, and is then told how many.
+- **Valid requests are accepted.** One that changes the display or its keys is only refused for a reason in the table above.
+
+The proofs are about calls that return, so they don't rule out a panic. Indexes, arithmetic, `require` lines and the sizes of a frame's fields are checked at run time.
+
+## What's only tested
+- Decoding requests, the bytes of replies, and which code a refusal gets.
+- The answers to `I`, `P` and `S`, including the counts.
+- That each request is carried out just once, and that one `T` gives the same pins as that many single ticks.
+- The timer's pace, and that it wakes to retry a pin.
+- The number that `E` starts from, keeping a listener's place between catch-ups, and waking it for a new chord.
+- The options, timeouts, shutdown, and clients taking turns.
+
+Random scripts of every command are compared with a slow model (src/slow_model.tests), both on the device and byte for byte through the server. Other tests have several callers act at once, and test/run.stet runs the largest sizes through the built program.

@@ -61,7 +61,7 @@ A cursor request is the key's row and column, the condition of the cell above it
 NOTES.md has the finer rules.
 
 ## What's proved
-These hold for each request once it's decoded, and for each tick of the timer. The compiler checks that nothing else changes the display.
+These hold for each request once it's decoded, and for each tick of the timer. The compiler checks that no other code calls `shared_state.change`, drives a pin, writes a row or records a chord.
 
 - **Cursor keys.** Under a settled or failed cell, the position is that of the character which the layout gives that cell in the newest text, if any. With reflowing off, that's the key's own row and column. A settled cell's pins are exactly that character's pattern. Under a changing cell, the position is that of the last character which the cell formed in full.
 - **Nearest rows first.** Ticks only change a row if they leave no pin that could move in a row nearer a finger.

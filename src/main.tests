@@ -398,6 +398,32 @@ test "asking to listen again repeats no chord, and a refusal doesn't stop them" 
   })
 }
 
+fn frames_in(bytes: [u8]) -> List<List<u8>> {
+  var frames = List<List<u8>>(), at = 0
+  while bytes.be16(at + 1) is some(size) {
+    frames.push(copy bytes[at..at + 3 + size])
+    at += 3 + size
+  }
+
+  expect at == bytes.size
+  frames
+}
+
+test "a shutdown in the middle of a script loses no chord that it accepted" {
+  with_display(() => {
+    expect send("listener", listen_from(0)) == listening(0)
+    (replies, heard, _) = tasks.all(
+      () => frames_in(send("typist", concat([press([0]), release([0])]).repeat(3))),
+      () => frames_in(send("listener", [])),
+      send_sigterm,
+    )
+
+    accepted = replies.count(reply => reply == done) / 2
+    expect replies.size == 6
+    expect heard == List.filled_by(accepted, number => chord(u64(number), 1))
+  })
+}
+
 // ## Cursor keys
 
 const settled = 0

@@ -2,7 +2,7 @@
 // bytes, and share no code with the server's own encoder.
 import random
 import tasks
-import server/scenarios { checkpoint, close, send_sigterm, wait, write_bytes }
+import server/scenarios { checkpoint, close, send_sigterm, wait, write_bytes, write_bytes_until }
 import ./display { CursorRequest }
 import ./keyboard { KeyId }
 import ./protocol { Command, Status }
@@ -398,7 +398,8 @@ test "asking to listen again repeats no chord, and a refusal doesn't stop them" 
   })
 }
 
-fn frames_in(bytes: [u8]) -> List<List<u8>> {
+fn frames_until_closed(connection: Str, requests: [u8]) -> List<List<u8>> {
+  bytes = write_bytes_until(connection, requests, 10s, _ => false).bytes()
   var frames = List<List<u8>>(), at = 0
   while bytes.be16(at + 1) is some(size) {
     frames.push(copy bytes[at..at + 3 + size])
@@ -413,14 +414,52 @@ test "a shutdown in the middle of a script loses no chord that it accepted" {
   with_display(() => {
     expect send("listener", listen_from(0)) == listening(0)
     (replies, heard, _) = tasks.all(
-      () => frames_in(send("typist", concat([press([0]), release([0])]).repeat(3))),
-      () => frames_in(send("listener", [])),
+      () => frames_until_closed("typist", concat([press([0]), release([0])]).repeat(3)),
+      () => frames_until_closed("listener", []),
       send_sigterm,
     )
 
     accepted = replies.count(reply => reply == done) / 2
     expect replies.size == 6
     expect heard == List.filled_by(accepted, number => chord(u64(number), 1))
+  })
+}
+
+type Endings = List<Bool> where it.size <= 5
+
+// Each item of `by_release_all` is a chord, and says how it ends. The typist asks for the pins
+// before one of them, so often that the server may have to wait for it to read the replies.
+test "whenever a shutdown comes, each listener has heard just the chords that ended" (
+  by_release_all: Endings,
+  pause_at: u8,
+) {
+  with_display(() => {
+    for name in ["typist", "listener"] { expect send(name, listen_from(0)) == listening(0) }
+
+    var requests = List<List<u8>>()
+    for key, is_all in by_release_all {
+      if key == pause_at % 8 { requests.append(List.filled(3200, frame('P', []))) }
+      requests.push(press([u8(key)]))
+      requests.push(if is_all { frame('A', []) } else { release([u8(key)]) })
+    }
+
+    delay = each(0ms, 1ms, 5ms)
+    (to_typist, to_listener, _) = simulate(
+      only: [],
+      () => tasks.all(
+        () => frames_until_closed("typist", requests.join([])),
+        () => frames_until_closed("listener", []),
+        () => {
+          wait(delay)
+          send_sigterm()
+        },
+      ),
+    )
+
+    ended = to_typist.count(reply => reply == done) / 2
+    expected = List.filled_by(ended, key => chord(u64(key), u16(1) << key))
+    expect to_listener == expected
+    expect to_typist.filter(notice => notice[0] == 'c') == expected
   })
 }
 

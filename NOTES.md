@@ -36,3 +36,4 @@
 **Connections**
 - A connection that's silent for 60 seconds is closed, unless it's listening for chords and between frames.
 - A listener gets every chord that has ended before the reply to its next request.
+- At a shutdown, a listener is sent every chord that has ended, if it reads them within about 3 seconds.

@@ -47,6 +47,7 @@ A refused request changes nothing, and gets an `x` with a code:
 | 4 | `T` needs `--manual` |
 | 5, 6 | The key is already down, or isn't down |
 | 7 | The chord already has 128 cursor keys |
+| 8 | The server is shutting down, so it only answers `I`, `P`, `S` and `E` |
 
 ### Chords and cursor requests
 A chord is every key that's pressed from when one goes down until all are up again. Chords are numbered from 0, and the last 10,000 are kept. To get each exactly once across a reconnection, listen from the number after the last that you saw. A listener is sent these between its replies:

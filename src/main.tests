@@ -77,6 +77,7 @@ const not_manual = "x\0\x01\x04"
 const key_already_down = "x\0\x01\x05"
 const key_not_down = "x\0\x01\x06"
 const too_many_keys = "x\0\x01\x07"
+const shutting_down = "x\0\x01\x08"
 
 // ## Frames and connections
 
@@ -425,25 +426,23 @@ test "a shutdown in the middle of a script loses no chord that it accepted" {
   })
 }
 
-type Endings = List<Bool> where it.size <= 5
-
 // Each item of `by_release_all` is a chord, and says how it ends. The typist asks for the pins
-// before one of them, so often that the server may have to wait for it to read the replies.
-test "whenever a shutdown comes, each listener has heard just the chords that ended" (
-  by_release_all: Endings,
-  pause_at: u8,
-) {
+// before the one at `pause_at`, so often that the server may have to wait for it to read the
+// replies.
+fn type_during_shutdown(by_release_all: [Bool], pause_at: Int?, delay: Duration) {
   with_display(() => {
     for name in ["typist", "listener"] { expect send(name, listen_from(0)) == listening(0) }
 
+    half_a_frame = each("", "T\0")
+    expect send("listener", half_a_frame).is_empty()
+
     var requests = List<List<u8>>()
     for key, is_all in by_release_all {
-      if key == pause_at % 8 { requests.append(List.filled(3200, frame('P', []))) }
+      if key == pause_at { requests.append(List.filled(3200, frame('P', []))) }
       requests.push(press([u8(key)]))
       requests.push(if is_all { frame('A', []) } else { release([u8(key)]) })
     }
 
-    delay = each(0ms, 1ms, 5ms)
     (to_typist, to_listener, _) = simulate(
       only: [],
       () => tasks.all(
@@ -460,6 +459,31 @@ test "whenever a shutdown comes, each listener has heard just the chords that en
     expected = List.filled_by(ended, key => chord(u64(key), u16(1) << key))
     expect to_listener == expected
     expect to_typist.filter(notice => notice[0] == 'c') == expected
+  })
+}
+
+type Endings = List<Bool> where it.size <= 5
+
+test "whenever a shutdown comes, each listener has heard just the chords that ended" (
+  by_release_all: Endings,
+  pause_at: u8,
+) {
+  type_during_shutdown(by_release_all, pause_at % 8, each(0ms, 1ms, 5ms))
+}
+
+test "a chord that ends just before a shutdown is still sent" {
+  type_during_shutdown([false, false, false], none, 1ms)
+}
+
+test "during a shutdown, commands are refused and queries are answered" {
+  with_display(() => {
+    expect send("a", press([0])) == done
+    (replies, _) = tasks.all(
+      () => frames_until_closed("a", concat([release([0]), write(0, 1, [1]), frame('I', [])])),
+      send_sigterm,
+    )
+
+    expect replies.join([]) == concat([shutting_down, shutting_down, frame('i', [3, 6, 0, 4])])
   })
 }
 

@@ -7,4 +7,5 @@ pub table Refusal  | code: u8 {
   key_already_down | 5
   key_not_down     | 6
   too_many_keys    | 7
+  shutting_down    | 8
 }

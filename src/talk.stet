@@ -13,6 +13,16 @@ pub const options: listener.Options = listener.Options {
 
 pub fn handle_connection(edit connection: listener.Connection) fails listener.EndReason {
   var place: Size? = none  // the number of the next chord to send, once the client is listening
+  answer_requests(edit connection, edit place) catch :draining {
+    // A chord may have ended just before the shutdown, and a listener can't come back for it.
+    if edit place is some(number) { send_chords(edit connection, edit number) }
+    connection.mark_idle()
+    fail :draining
+  }
+}
+
+fn answer_requests(edit connection: listener.Connection, edit place: Size?)
+    fails listener.EndReason {
   loop {
     if edit place is some(number) { send_chords(edit connection, edit number) }
     connection.mark_idle()  // A shutdown doesn't wait for a connection that is between requests.
@@ -80,6 +90,8 @@ fn respond(request: Request, edit place: Size?) -> Reply fails Refusal {
   match request {
     :query(query) => device.answer(query)
     :command(command) => {
+      // A shutdown hangs up on idle listeners, who'd never hear of a chord that ended after that.
+      if listener.is_draining() { fail Refusal.shutting_down }
       device.carry_out(command)
       :done
     }

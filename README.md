@@ -62,7 +62,7 @@ A cursor request is the key's row and column, the condition of the cell above it
 NOTES.md has the finer rules.
 
 ## What's proved
-These hold for each request once it's decoded, and for each tick of the timer. The compiler checks that no other code calls `shared_state.change`, drives a pin, writes a row or records a chord.
+These hold for each request that the connection's loop passes to `respond`, and for each tick of the timer. The compiler checks that no other code calls `shared_state.change`, drives a pin, writes a row or records a chord.
 
 - **Cursor keys.** Under a settled or failed cell, the position is that of the character which the layout gives that cell in the newest text, if any. With reflowing off, that's the key's own row and column. A settled cell's pins are exactly that character's pattern. Under a changing cell, the position is that of the last character which the cell formed in full.
 - **Nearest rows first.** Ticks only change a row if they leave no pin that could move in a row nearer a finger.
@@ -75,17 +75,17 @@ These hold for each request once it's decoded, and for each tick of the timer. T
   - A source row carries on in the very next cell whenever there's room to reach a blank or its end. If each row fits where it was written, nothing moves.
   - A character is only hidden once the rows have run out. Each row from its own down then holds earlier text (which may be blanks), or has no working cell, or has less room for a word than the row below it.
 - **Chords.** A chord holds just the keys that were pressed, each cursor key with what was above it when it first went down. It's recorded once, under the next number, when its last key comes up. The last 10,000 are kept unchanged.
-- **Listeners.** A listener that's catching up is sent the chord that was recorded under each number, once and in order, in the bytes given above. It only loses chords if it's more than 10,000 behind, and is then told how many.
-- **Valid requests are accepted.** One that changes the display or its keys is only refused for a reason in the table above.
+- **Listeners.** A listener starts at the number that `e` gives, which is the one that it asked for or else the next. While it's catching up, it's sent the chord that was recorded under each number, once and in order, in the bytes given above. It only loses chords if it's more than 10,000 behind, and is then told how many.
+- **Valid requests are accepted.** `E`, or one that changes the display or its keys, is only refused for a reason in the table above. A change is only answered with `o` if it was made.
 
 The proofs are about calls that return, so they don't rule out a panic. Indexes, arithmetic, `require` lines and the sizes of a frame's fields are checked at run time.
 
 ## What's only tested
 - Decoding requests, the bytes of replies, and which code a refusal gets.
 - The answers to `I`, `P` and `S`, including the counts.
-- That each request is carried out just once, and that one `T` gives the same pins as that many single ticks.
+- That the connection's loop passes on each request just once, and that one `T` gives the same pins as that many single ticks.
 - The timer's pace, and that it wakes to retry a pin.
-- The number that `E` starts from, keeping a listener's place between catch-ups, and waking it for a new chord.
+- Keeping a listener's place between catch-ups, waking it for a new chord, and sending it the last ones at a shutdown.
 - The options, timeouts, shutdown, and clients taking turns.
 
 Random scripts of every command are compared with a slow model (src/slow_model.tests), both on the device and byte for byte through the server. Other tests have several callers act at once, and test/run.stet runs the largest sizes through the built program.

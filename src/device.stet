@@ -51,10 +51,18 @@ pub fn new(rows: RowCount, columns: ColumnCount, power: Power, pace: Pace) -> Sh
 // ## Commands
 
 pub fn carry_out(command: Command) fails Refusal {
+  claim shared_state.change.calls.size == 1
   claim before Device.apply(_, applied) { applied == command }
-  claim if succeeds { Device.apply returned _ }
+  claim if succeeds { Device.apply returned _ } else { Device.apply failed _ }
 
   shared_state.change(Shared, (device, tx) => {
+    // The device is changed by one call of `apply`, and by nothing else.
+    claim Device.apply.calls.size == 1
+    claim before Device.apply(before, _) { identical(before, old device) }
+    claim if succeeds {
+      any Device.apply(after, _) returned _ { identical(after, device) }
+    }
+
     chords_before = device.journal.next_number
     device.apply(command)
     if device.journal.next_number > chords_before { tx.wake_all(chord_ended) }
@@ -187,14 +195,29 @@ fn Device.tick(edit self, count: u16) {
   _ = @display.refresh(Int(count) * @power)
 }
 
-// Runs the timer until it's canceled. It rests while no pin can move.
+// Runs the timer until it's canceled. It rests while no pin can move. Time that's lost to other
+// work isn't made up, since ticks that came closer together would go over the power limit.
 pub fn run_timer() {
   claim before Device.tick(_, count) { count == 1 }
 
   :timed(length) = shared_state.read(Shared, device => device.pace) else return
   while device_changed.wait_until(forever, has_pins_to_move) and tasks.sleep(length) is :woke {
-    shared_state.change(Shared, (device, _) => device.tick(1))
+    tick_once()
   }
+}
+
+fn tick_once() {
+  claim shared_state.change.calls.size == 1
+
+  shared_state.change(Shared, (device, _) => {
+    // It spends the power of one tick, and changes nothing but the pins.
+    claim is_refresh(old device.display, device.display, device.power)
+    claim identical(device, Device { ..old device, display: device.display })
+    claim device.display.page == old device.display.page
+    claim device.display.is_reflowing == old device.display.is_reflowing
+
+    device.tick(1)
+  })
 }
 
 fn has_pins_to_move() -> Bool {
@@ -235,8 +258,14 @@ pub fn notice_at(place: Size) -> (Notice, Size)? {
     }
   }
 
-  claim if result is some((:chord(_, chord), _)) {
-    any Journal.next_notice(journal, _) returned _ { journal.recorded.get(place) == chord }
+  // There's only nothing to send once the listener has caught up, and it only loses the chords that
+  // are more than 10,000 behind.
+  claim any Journal.next_notice(journal, _) returned _ {
+    match result {
+      none => place >= journal.recorded.size
+      some((:chord(_, chord), _)) => journal.recorded.get(place) == chord
+      some((:lost(_), next_place)) => next_place == journal.recorded.size - 10_000
+    }
   }
 
   shared_state.read(Shared, device => {

@@ -22,7 +22,9 @@ data Options is cli.Cli {
 }
 
 // The device only changes by a request or on the timer, and its pins only move in a tick.
-claim never uses shared_state.change except [device.carry_out, device.run_timer]
+claim never uses shared_state.change except [device.carry_out, device.tick_once]
+claim never uses device.carry_out except [talk.respond]
+claim never uses device.tick_once except [device.run_timer]
 claim never uses cell.Cell.drive except [device.Device.tick]
 claim never uses page.Page.write except [device.Device.apply]
 claim never uses journal.Journal.record except [device.Device.apply]

@@ -87,6 +87,34 @@ fn take_request(edit connection: listener.Connection) -> Request? fails Refusal 
 }
 
 fn respond(request: Request, edit place: Size?) -> Reply fails Refusal {
+  // A command is carried out once, and the caller is told whether it was.
+  claim before device.carry_out(command) {
+    request == :command(command) and not device.carry_out called
+  }
+
+  claim if request is :command(_) {
+    if succeeds {
+      result is :done and device.carry_out returned _
+    } else {
+      device.carry_out failed _ or listener.is_draining returned true
+    }
+  }
+
+  // A listener starts at the number that it's told, and no other request moves its place.
+  claim if succeeds and request is :listen(wanted) {
+    result is :listening(first) and place == first and match wanted {
+      some(number) => first == number
+      none => device.next_chord_number returned first
+    }
+  } else {
+    place == old place
+  }
+
+  // Listening is only refused for a chord that's in the future.
+  claim if fails and request is :listen(wanted) {
+    wanted is some(number) and any device.next_chord_number() returned next { number > next }
+  }
+
   match request {
     :query(query) => device.answer(query)
     :command(command) => {

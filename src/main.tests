@@ -355,6 +355,40 @@ test "a listener that's halfway through a frame still gets chords" {
   })
 }
 
+test "a listener that stops halfway through a frame is closed, even while chords come" {
+  with_display(() => {
+    expect send("a", concat([listen_from(0), "T\0"])) == listening(0)
+    for _ in 0..2 {
+      wait(25s)
+      script([press([0]), release([0])])
+    }
+
+    before = write_bytes("a", [], 200ms)
+    expect before.bytes() == chord(0, 1) + chord(1, 1) and not before.is_closed()
+    wait(10s)
+    expect write_bytes("a", [], 200ms).is_closed()
+  })
+}
+
+test "a listener that stops reading is dropped, and can come back for the rest" {
+  with_display(() => {
+    count = 6000  // enough to fill the connection
+    expect send("a", listen_from(0)) == listening(0)
+    for _ in 0..6 {
+      script(List.filled_by(count / 3, i => frame(if i % 2 == 0 { 'D' } else { 'U' }, [0])))
+    }
+
+    wait(70s)
+    all_chords = List.filled_by(count, number => chord(u64(number), 1))
+    heard = send("a", [])
+    whole = heard.size / chord(0, 1).size
+    expect whole < count and all_chords.join([]).starts_with(heard)
+    close("a")
+    expect send("a", listen_from(u64(whole)))
+      == listening(u64(whole)) + all_chords[whole..].join([])
+  })
+}
+
 test "keys that a lost script left down can all be released" {
   with_display(() => {
     script([press([0]), press([1])])

@@ -587,6 +587,64 @@ test "a full chord refuses another cursor key, but not one that it already has" 
   })
 }
 
+// ## Rows of blanks
+
+fn with_four_rows(scenario: fn()) {
+  scenarios.run(main, settings: ["--port=8090", "--rows=4", "--columns=8", "--manual"], scenario)
+}
+
+// The braille for a blank, and for the letters from a to o.
+fn braille(text: Str) -> List<u8> {
+  patterns: [u8; 16] = [0, 1, 3, 9, 25, 17, 11, 27, 19, 10, 26, 5, 7, 13, 29, 21]
+  text.bytes.map(letter => if letter == ' ' { 0 } else { patterns[letter - 'a' + 1] })
+}
+
+// Ticks until no pin waits, and then checks what the four rows show.
+fn expect_shown(rows: [Str], hidden: u32) {
+  script([tick(100)])
+  status = send("script", frame('S', []))
+  expect status.be16(3) == 0 and status.be32(7) == hidden
+  expect send("script", frame('P', [])) == frame('p', rows.flat_map(row => braille(row.pad_end(8))))
+}
+
+test "a row of blanks gives way to wrapped text, and comes back when its row is free" {
+  with_four_rows(() => {
+    script([reflow(true), break_cell(0, 5)])
+    rows: List<Str> = ["abc defg", "        ", "        ", "ok      "]
+    for row, text in rows { script([write(u8(row), 1, braille(text))]) }
+
+    expect_shown(["abc", "defg", "", "ok"], hidden: 0)
+    expect tap(1, 0) == (settled, source(0, 4, 1))
+    expect tap(1, 6) == (settled, nowhere)
+    expect tap(2, 3) == (settled, source(2, 3, 1))
+    expect tap(3, 1) == (settled, source(3, 1, 1))
+    expect send("a", write(1, 1, [])) == superseded
+
+    script([reflow(false)])
+    expect_shown(["abc d fg", "", "", "ok"], hidden: 1)
+    expect tap(1, 6) == (settled, source(1, 6, 1))
+
+    script([reflow(true), repair_cell(0, 5)])
+    expect_shown(["abc defg", "", "", "ok"], hidden: 0)
+    expect tap(1, 6) == (settled, source(1, 6, 1))
+  })
+}
+
+test "a row of blanks gives way to a row that was pushed down, until it has a character" {
+  with_four_rows(() => {
+    script([reflow(true)])
+    rows: List<Text> = ["aaaaaa bbbbbb", "dd", " ".repeat(20), "ok"]
+    for row, text in rows { script([write(u8(row), 1, braille(text))]) }
+
+    expect_shown(["aaaaaa", "bbbbbb", "dd", "ok"], hidden: 0)
+    expect tap(2, 0) == (settled, source(1, 0, 1))
+
+    script([write(2, 2, braille("  e"))])
+    expect_shown(["aaaaaa", "bbbbbb", "dd", "  e"], hidden: 2)
+    expect tap(3, 2) == (settled, source(2, 2, 2))
+  })
+}
+
 // ## Against the slow model
 
 fn key_bytes(key: KeyId) -> List<u8> {

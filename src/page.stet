@@ -5,6 +5,8 @@ import ./refusal { Refusal }
 // A row of the source. In each pattern, bit 0 is dot 1 and bit 7 is dot 8.
 pub data Line { revision: u32 = 0, patterns: Patterns = [] }
 
+pub fn Line.is_blank(self) -> Bool { @patterns.all(dots => dots == 0) }
+
 pub type Patterns = List<u8> where it.size <= max_cells
 
 // Where a character is in the source, and in which update of its row.

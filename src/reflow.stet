@@ -45,12 +45,15 @@ pub fn lay_out(page: Page, failed: [List<Bool>], columns: ColumnCount) -> Layout
     invariant placed_text(layout) == source_text(page, row)
     invariant rules.start_of(page, failed, layout.size) == rules.resumed(page, row, 0, layout.size)
 
+    // A source row that's empty or all blanks gives way to any text that has run onto its row.
+    prove page.lines[row].is_blank() == not rules.has_text_left(page, row, 0)
+    if layout.size > row and page.lines[row].is_blank() { continue }
+
     text = page.glyphs(row)
     var next: Size = 0
-
-    // An empty source row takes a row of the display only if no other text has run onto it.
     while next < text.size or layout.size <= row {
       invariant placed_text(layout) == source_text(page, row) + without_blanks(text[..next])
+      invariant next == text.size or layout.size <= row or rules.has_text_left(page, row, next)
       invariant rules.is_reflowed(layout, page, failed)
       invariant rules.start_of(page, failed, layout.size)
         == rules.resumed(page, row, next, layout.size)

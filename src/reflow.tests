@@ -47,7 +47,26 @@ test "blanks are dropped where a row wraps, and kept elsewhere" {
 test "overflow pushes rows down, until an empty one takes it up" {
   working: List<Str> = ["...", "...", "...", "..."]
   expect reflowed(["ab cd", "e", "", "f"], working) == ["ab ", "cd.", "e..", "f.."]
-  expect reflowed(["ab cd", "e", " ", "f"], working) == ["ab ", "cd.", "e..", " .."]
+}
+
+test "a row of blanks gives way to text that has reached or passed its row" {
+  working: List<Str> = ["...", "...", "...", "..."]
+  blanks = " ".repeat(each(1, 3, 4, 4096))
+  expect reflowed(["ab cd", "e", blanks, "f"], working) == ["ab ", "cd.", "e..", "f.."]
+  expect reflowed(["ab cd ef", blanks, "g", blanks], working) == ["ab ", "cd ", "ef.", "g.."]
+  expect reflowed(["ab", blanks, blanks, "c"], ["##", "##", "..", ".."]) == ["##", "##", "ab", "c."]
+}
+
+test "a row of blanks whose row is free is laid out there, and nowhere else" {
+  expect reflowed(["abc", "  ", "d"], ["...", "...", "..."]) == ["abc", "  .", "d.."]
+  expect reflowed(["ab cd", " ", "  "], ["...", "...", "..."]) == ["ab ", "cd.", "  ."]
+  expect reflowed(["     ", " ", ""], [".#.", "...", "..."]) == [" # ", " ..", "..."]
+  expect reflowed(["  ", "", "a"], ["##", "..", ".."]) == ["##", "..", "a."]
+}
+
+test "a row that only starts with blanks doesn't give way" {
+  expect reflowed(["ab cd", "    e", "", ""], ["...", "...", "...", "..."])
+    == ["ab ", "cd.", "   ", "e.."]
 }
 
 test "a row whose cells have all failed is passed over" {

@@ -27,6 +27,11 @@ pub spec fn after_blanks(text: [Glyph], at: Int) -> Int {
   decreases text.size - at
 
   claim result >= at
+  claim if 0 <= at <= text.size {
+    result <= text.size
+      and (result == text.size or text[result].dots != 0)
+      and every inside in at..result { text[inside].dots == 0 }
+  }
 
   if text.get(at) is some(glyph) and glyph.dots == 0 { after_blanks(text, at + 1) } else { at }
 }
@@ -87,14 +92,19 @@ pub spec fn glyph_at(
 // How far through the source a layout has got.
 pub spec data Progress { line: Int, offset: Int }
 
-// Goes on to the next line once this one is used up, but not to a line that's below `row`.
+pub spec fn has_text_left(page: Page, line: Int, offset: Int) -> Bool {
+  after_blanks(page.characters(line), offset) < page.characters(line).size
+}
+
+// Goes on to the next line once this one has only blanks left, but not to a line that's below
+// `row`.
 pub spec fn resumed(page: Page, line: Int, offset: Int, row: Int) -> Progress {
   decreases row - line
 
   claim result.offset == offset or result.offset == 0
-  claim result.offset < page.characters(result.line).size or result.line >= row
+  claim has_text_left(page, result.line, result.offset) or result.line >= row
 
-  if offset < page.characters(line).size or line >= row { return Progress { line, offset } }
+  if has_text_left(page, line, offset) or line >= row { return Progress { line, offset } }
   resumed(page, line + 1, 0, row)
 }
 

@@ -63,6 +63,8 @@ fn Model.place_for_word(self, at: Int, size: Int) -> Int {
 fn Model.reflow(edit self) {
   var at = 0
   for row, line in copy @lines {
+    has_text_reached_row = at > row * width
+    if has_text_reached_row and not line.patterns.any(dots => dots != 0) { continue }
     at = max(at.round_up(width), row * width)
     start = at
     for offset, dots in line.patterns {
@@ -216,7 +218,8 @@ pub fn Model.random_command(self, edit rng: random.Rng, step: Int) -> Command {
   patterns: [u8; 6] = [0, 0, 0x01, 0x03, 0x1c, 0xff]
   match rng.below(21) {
     0..=2 => {
-      text = List.filled_by(rng.below(2 * width), _ => patterns[rng.below(6)])
+      choices = if rng.below(4) == 0 { 1 } else { 6 }  // One row in four is all blanks.
+      text = List.filled_by(rng.below(2 * width), _ => patterns[rng.below(choices)])
       :write(spot.row, Line { revision: u32(step + rng.below(50)), patterns: text })
     }
     3 => :set_finger(spot, Finger { pressed_pins: patterns[rng.below(6)] })

@@ -106,6 +106,20 @@ fn check_long_script_lets_others_in(port: net.Port) {
   _ = busy.read(3 * 2000)
 }
 
+// The first row fills all but the bottom row of the display, so 30 of the longest rows of blanks
+// give way to it.
+fn check_largest_rows_of_blanks(port: net.Port) {
+  var client = Client(port)
+  text = List.filled(31 * 128, u8(1))
+  client.script(List.filled_by(32, row => write(row, 3000, List.filled(4096, u8(0)))))
+  client.script([write(0, 3001, text), write(31, 3001, [3]), frame('T', [0xff, 0xff])])
+  if client.ask(frame('P', [])) != frame('p', concat([text, [3], List.filled(127, u8(0))])) {
+    panic("the bottom row has to stay where it was written")
+  }
+
+  if client.ask(frame('S', [])).be32(7) != 0 { panic("nothing can be hidden") }
+}
+
 fn main() {
   program = Env.get("PROGRAM") else panic("PROGRAM isn't set")
   port = settings.port("PORT") else panic("PORT isn't set")
@@ -125,6 +139,7 @@ fn main() {
   check_largest_text(port)
   check_largest_chord_and_full_journal(port)
   check_long_script_lets_others_in(port)
+  check_largest_rows_of_blanks(port)
 
   // On Windows, :term is a kill.
   stopped = exec.stop(server, :term, 10s)

@@ -52,6 +52,7 @@ proof fn never_passed(page: Page, failed: [List<Bool>], line: Size, offset: Size
 
   if row > 0 {
     never_passed(page, failed, line, offset, row - 1)
+    start_has_text(page, failed, row - 1)
     above = rules.start_of(page, failed, row - 1)
     text = page.characters(above.line)
     end = rules.next_at(text, above.offset, failed, row - 1, failed[row - 1].size)
@@ -95,8 +96,8 @@ proof fn only_used_lines_are_left(
 ) {
   spec start = rules.resumed(page, from_line, from_offset, row)
 
-  require offset < page.characters(line).size
-  require from_line < line or (from_line == line and from_offset <= offset)
+  require page.character_at(line, offset).dots != 0
+  require from_line < line or (from_line == line and 0 <= from_offset <= offset)
   decreases line - from_line
 
   claim start.line < line or (start.line == line and start.offset <= offset)
@@ -112,7 +113,7 @@ proof fn start_has_text(page: Page, failed: [List<Bool>], row: Size) {
   decreases row
 
   claim start.offset >= 0
-  claim start.offset < page.characters(start.line).size or start.line >= row
+  claim rules.has_text_left(page, start.line, start.offset) or start.line >= row
 
   if row > 0 { start_has_text(page, failed, row - 1) }
 }

@@ -73,7 +73,9 @@ These hold for each request that the connection's loop passes to `respond`, and 
   - No text is given to a failed cell. Blanks aside, the characters are the source's, in order, and only the end of the text can be missing.
   - A word is only split if it fits on neither the rest of its row nor the row below.
   - A source row carries on in the very next cell whenever there's room to reach a blank or its end. If each row fits where it was written, nothing moves.
-  - A character is only hidden once the rows have run out. Each row from its own down then holds earlier text (which may be blanks), or has no working cell, or has less room for a word than the row below it.
+  - A character is only hidden once the rows have run out. Each row from its own down then holds part of its source row or an earlier one that isn't all blanks, or has no working cell, or has less room for a word than the row below it.
+  - A row of blanks is never laid out on a row other than its own.
+  - Adding blanks to the end of any row, even an empty one, never changes which cell any other character is given, or which are hidden.
 - **Chords.** A chord holds just the keys that were pressed, each cursor key with what was above it when it first went down. It's recorded once, under the next number, when its last key comes up. The last 10,000 are kept unchanged.
 - **Listeners.** A listener starts at the number that `e` gives, which is the one that it asked for or else the next. While it's catching up, it's sent the chord that was recorded under each number, once and in order, in the bytes given above. It only loses chords if it's more than 10,000 behind, and is then told how many.
 - **Valid requests are accepted.** `E`, or one that changes the display or its keys, is only refused for a reason in the table above. A change is only answered with `o` if it was made.

@@ -1,5 +1,6 @@
 // Compares the device with the slow model.
 import random
+import ./page { Line }
 import ./slow_model { Model, height, pins_per_tick, spot_of, width }
 
 fn refusal_from(attempt: fn() fails Refusal) -> Refusal? {
@@ -21,5 +22,30 @@ test "the pins, the counts, every cursor key and the chords agree with the model
 
     expected = model.chords.get(place).map(chord => Notice.chord(place, chord))
     expect device.journal.next_notice(edit place) == expected
+  }
+}
+
+test "adding blanks to the ends of rows moves no character, and hides none" (seed: u64) {
+  var rng = random.new(seed)
+  var plain = Device { display: Display(height, width), power: pins_per_tick, pace: :manual }
+  var padded = copy plain
+  for step in 0..180 {
+    command = Model().random_command(edit rng, step)
+    padded_command: Command = if command is :write(row, line) {
+      blanks = List.filled(rng.below(3 * width), u8(0))
+      :write(row, Line { ..line, patterns: line.patterns + blanks })
+    } else {
+      command
+    }
+
+    expect refusal_from(() => padded.apply(padded_command))
+      == refusal_from(() => plain.apply(command))
+    expect padded.display.pins() == plain.display.pins() and padded.status() == plain.status()
+    for at, row in plain.display.rows {
+      for column, cell in row.cells {
+        target = padded.display.rows[at].cells[column].target
+        expect target == cell.target or (cell.target.source is none and target.is_blank())
+      }
+    }
   }
 }

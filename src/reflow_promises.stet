@@ -40,6 +40,21 @@ spec fn is_hidden(page: Page, failed: [List<Bool>], line: Int, offset: Int) -> B
   }
 }
 
+spec fn is_row_of_blanks(page: Page, line: Int) -> Bool {
+  every glyph in page.characters(line) { glyph.dots == 0 }
+}
+
+// The second page is the first, with any number of blanks added to the end of each line. Their
+// revisions may differ.
+spec fn is_padded(page: Page, padded: Page) -> Bool {
+  padded.lines.size == page.lines.size and every at, line in page.lines {
+    line.patterns.size <= padded.lines[at].patterns.size
+      and every offset, dots in padded.lines[at].patterns {
+        dots == (line.patterns.get(offset) else 0)
+      }
+  }
+}
+
 // A word is only split if neither the rest of its row nor the row below has room for it.
 pub proof fn word_that_fits_is_whole(
   page: Page,
@@ -103,7 +118,8 @@ pub proof fn no_room_is_wasted(
 }
 
 // A character is only hidden once the rows have run out. Each one from its own down holds text from
-// its line or an earlier one, or has no working cell, or has less room for a word than the next.
+// its line or an earlier one that isn't all blanks, or has no working cell, or has less room for a
+// word than the next.
 pub proof fn hidden_only_when_rows_run_out(
   page: Page,
   failed: [List<Bool>],
@@ -115,7 +131,9 @@ pub proof fn hidden_only_when_rows_run_out(
   require line <= row < failed.size, failed[row].has(false)
 
   claim (any column in 0..failed[row].size {
-    reflowed_at(page, failed, row, column).source is some(source) and source.row <= line
+    reflowed_at(page, failed, row, column).source is some(source)
+      and source.row <= line
+      and not is_row_of_blanks(page, source.row)
   }) or has_more_room_below(failed, row)
 
   start = rules.start_of(page, failed, row)
@@ -123,6 +141,8 @@ pub proof fn hidden_only_when_rows_run_out(
   size = rules.word_size(text, start.offset)
   never_passed(page, failed, line, offset, row)
   start_has_text(page, failed, row)
+  prove page.characters(line)[offset].dots != 0
+  prove not is_row_of_blanks(page, start.line)
 
   // Some cell takes the row's first character, or else that starts a word which only fits below.
   if range_list(0, failed[row].size)
@@ -145,4 +165,68 @@ pub proof fn text_that_fits_stays_put(page: Page, failed: [List<Bool>], row: Siz
 
   starts_own_line(page, failed, row)
   fills_from_the_left(page.characters(row), failed, row, column)
+}
+
+// A row of blanks is never laid out on a row other than its own.
+pub proof fn row_of_blanks_is_never_moved(
+  page: Page,
+  failed: [List<Bool>],
+  row: Size,
+  column: Size,
+) {
+  claim if reflowed_at(page, failed, row, column).source is some(source)
+      and is_row_of_blanks(page, source.row) {
+    source.row == row
+  }
+
+  start_has_text(page, failed, row)
+}
+
+// Adding blanks to the ends of lines moves no other character. Each cell keeps the one that it had,
+// and a cell that had none is given an added blank or nothing.
+pub proof fn padding_moves_nothing(
+  page: Page,
+  padded: Page,
+  failed: [List<Bool>],
+  row: Size,
+  column: Size,
+) {
+  require is_padded(page, padded)
+
+  claim reflowed_at(page, failed, row, column)
+    == match reflowed_at(padded, failed, row, column).source {
+      some(source) => page.character_at(source.row, source.offset)
+      none => Glyph {}
+    }
+
+  start = rules.start_of(page, failed, row)
+  padding_keeps_start(page, padded, failed, row)
+  start_has_text(page, failed, row)
+  padding_keeps_next(page, padded, start.line, start.offset, failed, row, column)
+}
+
+// Adding blanks to the ends of lines hides no character, and reveals none.
+pub proof fn padding_hides_nothing(
+  page: Page,
+  padded: Page,
+  failed: [List<Bool>],
+  line: Size,
+  offset: Size,
+) {
+  require is_padded(page, padded)
+
+  claim is_hidden(padded, failed, line, offset) == is_hidden(page, failed, line, offset)
+
+  prove padded.character_at(line, offset).dots == page.character_at(line, offset).dots
+
+  if page.character_at(line, offset).dots != 0 {
+    prove every row, cells in failed {
+      every column in 0..cells.size {
+        (reflowed_at(page, failed, row, column) == page.character_at(line, offset))
+          == (reflowed_at(padded, failed, row, column) == padded.character_at(line, offset))
+      }
+    } by {
+      padding_moves_nothing(page, padded, failed, row, column)
+    }
+  }
 }

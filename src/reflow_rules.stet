@@ -101,7 +101,8 @@ pub spec fn has_text_left(page: Page, line: Int, offset: Int) -> Bool {
 pub spec fn resumed(page: Page, line: Int, offset: Int, row: Int) -> Progress {
   decreases row - line
 
-  claim result.offset == offset or result.offset == 0
+  claim line <= result.line <= max(line, row)
+  claim result.offset == if result.line == line { offset } else { 0 }
   claim has_text_left(page, result.line, result.offset) or result.line >= row
 
   if has_text_left(page, line, offset) or line >= row { return Progress { line, offset } }

@@ -112,7 +112,7 @@ proof fn start_has_text(page: Page, failed: [List<Bool>], row: Size) {
 
   decreases row
 
-  claim start.offset >= 0
+  claim 0 <= start.offset <= page.characters(start.line).size and start.line <= row
   claim rules.has_text_left(page, start.line, start.offset) or start.line >= row
 
   if row > 0 { start_has_text(page, failed, row - 1) }
@@ -153,5 +153,85 @@ proof fn starts_own_line(page: Page, failed: [List<Bool>], row: Size) {
   if row > 0 {
     starts_own_line(page, failed, row - 1)
     fills_from_the_left(page.characters(row - 1), failed, row - 1, failed[row - 1].size)
+  }
+}
+
+// ## Blanks at the ends of lines
+
+proof fn padding_keeps_words(page: Page, padded: Page, line: Int, at: Int) {
+  spec text = page.characters(line)
+  spec longer = padded.characters(line)
+
+  require is_padded(page, padded), at >= 0
+
+  claim text.size <= longer.size
+  claim if at < text.size { rules.word_size(longer, at) == rules.word_size(text, at) }
+  claim rules.has_text_left(padded, line, at) == rules.has_text_left(page, line, min(at, text.size))
+  claim min(rules.after_blanks(longer, at), text.size)
+    == rules.after_blanks(text, min(at, text.size))
+
+  prove text.size <= longer.size
+  prove every offset, glyph in longer {
+    glyph.dots == if offset < text.size { text[offset].dots } else { 0 }
+  }
+
+  prove if at < text.size { rules.word_end(longer, at) == rules.word_end(text, at) }
+}
+
+proof fn padding_keeps_next(
+  page: Page,
+  padded: Page,
+  line: Int,
+  start: Int,
+  failed: [List<Bool>],
+  row: Int,
+  column: Int,
+) {
+  spec text = page.characters(line)
+  spec longer = padded.characters(line)
+  spec next = rules.next_at(longer, start, failed, row, column)
+
+  require is_padded(page, padded), 0 <= start <= text.size, column >= 0
+  decreases column
+
+  claim rules.next_at(text, start, failed, row, column) == min(next, text.size)
+  claim if next < text.size {
+    rules.takes(longer, next, failed, row, column) == rules.takes(text, next, failed, row, column)
+  }
+
+  if column > 0 {
+    padding_keeps_next(page, padded, line, start, failed, row, column - 1)
+  }
+
+  padding_keeps_words(page, padded, line, next)
+}
+
+proof fn padding_keeps_resumed(page: Page, padded: Page, line: Int, row: Int) {
+  require is_padded(page, padded)
+  decreases row - line
+
+  claim rules.resumed(padded, line, 0, row) == rules.resumed(page, line, 0, row)
+
+  padding_keeps_words(page, padded, line, 0)
+  if line < row { padding_keeps_resumed(page, padded, line + 1, row) }
+}
+
+proof fn padding_keeps_start(page: Page, padded: Page, failed: [List<Bool>], row: Size) {
+  require is_padded(page, padded)
+  decreases row
+
+  claim rules.start_of(padded, failed, row) == rules.start_of(page, failed, row)
+
+  if row > 0 {
+    above = rules.start_of(page, failed, row - 1)
+    longer = padded.characters(above.line)
+    width = rules.cells_of(failed, row - 1).size
+    end = rules.next_at(longer, above.offset, failed, row - 1, width)
+    padding_keeps_start(page, padded, failed, row - 1)
+    start_has_text(page, failed, row - 1)
+    padding_keeps_next(page, padded, above.line, above.offset, failed, row - 1, width)
+    padding_keeps_words(page, padded, above.line, end)
+    padding_keeps_words(page, padded, above.line, rules.after_blanks(longer, end))
+    padding_keeps_resumed(page, padded, above.line + 1, row)
   }
 }

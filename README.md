@@ -86,7 +86,7 @@ The proofs are about calls that return, so they don't rule out a panic. Indexes,
 - Decoding requests, the bytes of replies, and which code a refusal gets.
 - The answers to `I`, `P` and `S`, including the counts.
 - That the connection's loop passes on each request just once, and that one `T` gives the same pins as that many single ticks.
-- The timer's pace, and that it wakes to retry a pin.
+- The timer's pace, and that it wakes for any request that lets a pin move.
 - Keeping a listener's place between catch-ups, waking it for a new chord, and sending it the last ones at a shutdown.
 - The options, timeouts, shutdown, and clients taking turns.
 

@@ -295,6 +295,18 @@ test "text is reflowed whenever a cell fails or is repaired, or reflowing is swi
   })
 }
 
+test "the timer wakes when a repair or reflowing lets a pin move" {
+  scenarios.run(main, settings: ["--port=8090", "--rows=1", "--columns=4"], () => {
+    (command, expected) = each((repair_cell(0, 0), "a   "), (reflow(true), " a  "))
+    script([break_cell(0, 0), write(0, 1, braille("a"))])
+    wait(300ms)
+    expect send("script", frame('P', [])) == frame('p', [0, 0, 0, 0])
+    script([command])
+    wait(300ms)
+    expect send("script", frame('P', [])) == frame('p', braille(expected))
+  })
+}
+
 // ## Chords
 
 fn press(key: [u8]) -> List<u8> { frame('D', key) }
@@ -718,6 +730,26 @@ test "every byte that the server sends agrees with the model" (seed: u64) {
         expected += frame('p', model.cells.map(cell => cell.pins)) + status_frame(model.status())
         expect send("a", concat([command_frame(command), frame('P', []), frame('S', [])]))
           == expected
+      }
+    },
+  )
+}
+
+// The timer has come to rest before each command, so it's that command which has to wake it.
+test "under the timer, each pin that can move does, whichever request let it" (seed: u64) {
+  scenarios.run(
+    main,
+    settings: ["--port=8090", "--rows={height}", "--columns={width}", "--power=200"],
+    () => {
+      var rng = random.new(seed), model = Model()
+      for step in 0..120 {
+        command = model.random_command(edit rng, step)
+        if command is :tick(_) { continue }
+        expect send("a", command_frame(command)) == model_reply(edit model, command)
+        wait(20ms)
+        while model.status().moving_pins > 0 { model.apply(:tick(1)) }
+
+        expect send("a", frame('P', [])) == frame('p', model.cells.map(cell => cell.pins))
       }
     },
   )

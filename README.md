@@ -78,12 +78,13 @@ These hold for each request that the connection's loop passes to `respond`, and 
   - Adding blanks to the end of any row, even an empty one, never changes which cell any other character is given, or which are hidden.
 - **Chords.** A chord holds just the keys that were pressed, each cursor key with what was above it when it first went down. It's recorded once, under the next number, when its last key comes up. The last 10,000 are kept unchanged.
 - **Listeners.** A listener starts at the number that `e` gives, which is the one that it asked for or else the next. While it's catching up, it's sent the chord that was recorded under each number, once and in order, in the bytes given above. It only loses chords if it's more than 10,000 behind, and is then told how many.
+- **Whole numbers.** A revision is read from all four of its bytes in `W`, and written in all four in `s`.
 - **Valid requests are accepted.** `E`, or one that changes the display or its keys, is only refused for a reason in the table above. A change is only answered with `o` if it was made.
 
 The proofs are about calls that return, so they don't rule out a panic. Indexes, arithmetic, `require` lines and the sizes of a frame's fields are checked at run time.
 
 ## What's only tested
-- Decoding requests, the bytes of replies, and which code a refusal gets.
+- The rest of decoding requests and encoding replies, and which code a refusal gets.
 - The answers to `I`, `P` and `S`, including the counts.
 - That the connection's loop passes on each request just once, and that one `T` gives the same pins as that many single ticks.
 - The timer's pace, and that it wakes for any request that lets a pin move.

@@ -130,6 +130,18 @@ test "each row takes only a higher revision, whoever sends it" {
   })
 }
 
+test "all four bytes of a revision count" {
+  scenarios.run(main, settings: ["--port=8090", "--rows=1", "--columns=4", "--manual"], () => {
+    script([write(0, 65_535, braille("a")), write(0, 65_536, braille("b"))])
+    script([write(0, 4_294_967_295, braille("c"))])
+    expect send("a", write(0, 2_147_483_648, braille("d"))) == superseded
+    expect send("a", frame('S', []))[11..] == [0xff, 0xff, 0xff, 0xff]
+    script([tick(1)])
+    expect send("a", frame('P', [])) == frame('p', braille("c   "))
+    expect tap(0, 0) == (settled, source(0, 0, 4_294_967_295))
+  })
+}
+
 test "an update that's overtaken halfway never comes back" {
   with_display(() => {
     script([write(0, 1, [0xff, 0xff, 0xff]), tick(3)])

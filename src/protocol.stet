@@ -55,6 +55,11 @@ pub fn first_frame(input: [u8]) -> Frame? fails Refusal {
 }
 
 pub fn decode(frame: Frame) -> Request fails Refusal {
+  // A number is taken whole.
+  claim if succeeds and result is :command(:write(_, line)) {
+    frame.payload.size >= 5 and line.revision == big_endian(frame.payload[1..5])
+  }
+
   var fields = cursor.new(frame.payload)
   request = read_request(frame.kind, edit fields) catch cursor.Error(_) { fail Refusal.malformed }
   if not fields.is_at_end() { fail Refusal.malformed }
@@ -111,6 +116,9 @@ fn read_line(edit fields: Cursor) -> Line {
 // ## Replies and notices
 
 pub fn encode(reply: Reply) -> List<u8> {
+  // A number is sent whole.
+  claim if reply is :status(status) { spells_revisions(result[3..], status.revisions) }
+
   match reply {
     :done => framed('o', [])
     :refused(refusal) => framed('x', [refusal.code])
@@ -121,7 +129,16 @@ pub fn encode(reply: Reply) -> List<u8> {
   }
 }
 
+// The revisions come after eight bytes of counts.
+spec fn spells_revisions(payload: [u8], revisions: [u32]) -> Bool {
+  payload.size == 8 + 4 * revisions.size and every row, revision in revisions {
+    big_endian(payload[4 * row + 8..4 * row + 12]) == revision
+  }
+}
+
 fn status_payload(status: Status) -> List<u8> {
+  claim spells_revisions(result, status.revisions)
+
   var payload = List<u8>()
   payload.put_be16(u16(status.moving_pins))
   payload.put_be16(u16(status.held_pins))

@@ -78,7 +78,7 @@ These hold for each request that the connection's loop passes to `respond`, and 
   - Adding blanks to the end of any row, even an empty one, never changes which cell any other character is given, or which are hidden.
 - **Chords.** A chord holds just the keys that were pressed, each cursor key with what was above it when it first went down. It's recorded once, under the next number, when its last key comes up. The last 10,000 are kept unchanged.
 - **Listeners.** A listener starts at the number that `e` gives, which is the one that it asked for or else the next. While it's catching up, it's sent the chord that was recorded under each number, once and in order, in the bytes given above. It only loses chords if it's more than 10,000 behind, and is then told how many.
-- **Whole numbers.** A revision is read from all four of its bytes in `W`, and written in all four in `s`.
+- **Whole numbers.** A revision is read from all four of its bytes in `W`, and written in all four in `s`. A chord's number in `E` and `e`, and the count in `T`, are whole too.
 - **Valid requests are accepted.** `E`, or one that changes the display or its keys, is only refused for a reason in the table above. A change is only answered with `o` if it was made.
 
 The proofs are about calls that return, so they don't rule out a panic. Indexes, arithmetic, `require` lines and the sizes of a frame's fields are checked at run time.

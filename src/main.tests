@@ -189,6 +189,13 @@ test "pins rise a few at a time, and the display reports the ones that really ha
   })
 }
 
+test "a count of ticks is taken whole" {
+  scenarios.run(main, settings: ["--port=8090", "--manual", "--power=1"], () => {
+    script([write(0, 1, List.filled(40, u8(0xff))), tick(300)])
+    expect send("a", frame('S', [])).be16(3) == 20
+  })
+}
+
 test "the timer moves pins at a steady rate, and saves up no power while it rests" {
   with_timed_display(() => {
     wait(35s)
@@ -367,6 +374,15 @@ test "a listener that reconnects carries on from the number that it asks for" {
     expect send("a", listen_from(1)) == listening(1) + chord(1, 2) + chord(2, 4)
     expect send("new", frame('E', [])) == listening(3)
     expect send("new", listen_from(each(4, u64.max_value()))) == out_of_range
+  })
+}
+
+test "a chord's number is taken whole" {
+  with_display(() => {
+    for _ in 0..300 { script([press([0]), release([0])]) }
+
+    expect send("a", listen_from(298)) == concat([listening(298), chord(298, 1), chord(299, 1)])
+    expect send("b", listen_from(4_294_967_296)) == out_of_range
   })
 }
 

@@ -56,8 +56,15 @@ pub fn first_frame(input: [u8]) -> Frame? fails Refusal {
 
 pub fn decode(frame: Frame) -> Request fails Refusal {
   // A number is taken whole.
-  claim if succeeds and result is :command(:write(_, line)) {
-    frame.payload.size >= 5 and line.revision == big_endian(frame.payload[1..5])
+  claim if succeeds {
+    match result {
+      :command(:write(_, line)) =>
+        frame.payload.size >= 5 and line.revision == big_endian(frame.payload[1..5])
+      :command(:tick(count)) => count == big_endian(frame.payload)
+      :listen(some(number)) => number == big_endian(frame.payload)
+      :listen(none) => frame.payload.is_empty()
+      else => true
+    }
   }
 
   var fields = cursor.new(frame.payload)
@@ -118,6 +125,7 @@ fn read_line(edit fields: Cursor) -> Line {
 pub fn encode(reply: Reply) -> List<u8> {
   // A number is sent whole.
   claim if reply is :status(status) { spells_revisions(result[3..], status.revisions) }
+  claim if reply is :listening(number) { result.size == 11 and big_endian(result[3..]) == number }
 
   match reply {
     :done => framed('o', [])

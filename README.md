@@ -15,7 +15,9 @@ Then, in another terminal, `python3 examples/demo.py 7000` breaks a cell and pri
 | `--tick` | 10ms | How long a tick takes |
 | `--manual` | | Tick only when a caller asks, so that tests repeat exactly |
 
-All connections share one display. Nothing is saved, so a restart gives a fresh one.
+All connections share one display. Nothing is saved, so a restart gives a fresh one. There are two limits to plan for:
+- Chord numbers start at 0 again after a restart, and a listener that comes back gets no notice of that.
+- The timer can run slow, and lost time isn't made up. For an exact count of ticks, use `--manual`.
 
 ## The protocol
 A frame is a letter, a two-byte size and a payload of that size. Numbers are big-endian, and a field is one byte unless its size is in brackets. Rows, columns and offsets count from 0. In a pattern of dots or pins, bit 0 is dot 1 and bit 7 is dot 8, as in Unicode braille.
@@ -25,7 +27,7 @@ Each request gets one reply, in order. That's an empty `o` if the table gives no
 | Request | Payload | What it does |
 |-|-|-|
 | `W` | row, revision (4), up to 4,096 patterns | Replaces a row of the source, if the revision is higher than the row's, which starts at 0 |
-| `R` | 1 or 0 | Turns reflowing on or off |
+| `R` | 1 or 0 | Turns reflowing on or off. With it on, text that wraps may use a row that's empty or all blanks |
 | `B` | row, column, 1 or 0 | Breaks or repairs a cell |
 | `F` | row, column, pins | Puts a finger on a cell, pressing on those pins. A light touch is 0 |
 | `L` | row, column | Lifts any finger from a cell |

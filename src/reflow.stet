@@ -146,7 +146,6 @@ fn longest_run(failed: [Bool], first: Size) -> Int {
   var longest = 0, run = 0
   spec var longest_start: Int = first
   for column in first..failed.size {
-    invariant 0 <= run <= longest and run <= column - first
     invariant rules.fits_at(failed, column - run, run)
     invariant column - run == first or failed[column - run - 1]
     invariant first <= longest_start and rules.fits_at(failed, longest_start, longest)

@@ -217,6 +217,7 @@ pub proof fn padding_hides_nothing(
 
   claim is_hidden(padded, failed, line, offset) == is_hidden(page, failed, line, offset)
 
+  // Both pages have the same characters other than blanks, and each is given the same cells.
   prove padded.character_at(line, offset).dots == page.character_at(line, offset).dots
 
   if page.character_at(line, offset).dots != 0 {

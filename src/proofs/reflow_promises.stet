@@ -82,7 +82,6 @@ proof fn never_passed_in_row(
 
   if column > 0 {
     never_passed_in_row(page, failed, line, offset, row, column - 1)
-    prove reflowed_at(page, failed, row, column - 1) != page.character_at(line, offset)
   }
 }
 
@@ -170,12 +169,9 @@ proof fn padding_keeps_words(page: Page, padded: Page, line: Int, at: Int) {
   claim min(rules.after_blanks(longer, at), text.size)
     == rules.after_blanks(text, min(at, text.size))
 
-  prove text.size <= longer.size
   prove every offset, glyph in longer {
     glyph.dots == if offset < text.size { text[offset].dots } else { 0 }
   }
-
-  prove if at < text.size { rules.word_end(longer, at) == rules.word_end(text, at) }
 }
 
 proof fn padding_keeps_next(
@@ -231,7 +227,6 @@ proof fn padding_keeps_start(page: Page, padded: Page, failed: [List<Bool>], row
     start_has_text(page, failed, row - 1)
     padding_keeps_next(page, padded, above.line, above.offset, failed, row - 1, width)
     padding_keeps_words(page, padded, above.line, end)
-    padding_keeps_words(page, padded, above.line, rules.after_blanks(longer, end))
     padding_keeps_resumed(page, padded, above.line + 1, row)
   }
 }

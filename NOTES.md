@@ -4,15 +4,17 @@
 There are none.
 
 ## Rules that must always hold
-1. A cursor key takes me to the character above it, even after the text has been reflowed.
+1. A cursor key takes me to the character above it, even after the text has been reflowed, and wherever the view is.
 2. The rows nearest my finger are refreshed first.
 3. An old update never replaces a newer one, even if it arrives late or my finger held it up.
 4. Each chord that I type is reported exactly once.
 5. The display never moves more pins at once than its power allows.
 6. A pin under my finger stays down without holding up the others, and rises once I let go.
-7. Reflowed text is never put on a failed cell, and no character is skipped, repeated or out of order.
+7. Reflowed text is never put on a failed cell, and from the view onward no character is skipped, repeated or out of order.
 8. Adding blanks to the end of any row, even an empty one, never changes which cell any other character is given, or how many are hidden.
 9. Under the timer, a pin that can move does move, whichever request made it able to.
+10. With reflowing on, a working cell and nothing else changing, panning forward to the end gives every character from the view onward a cell exactly once, in order. Panning back skips none.
+11. Adding blanks to a row's end never changes where panning goes.
 
 ## Other rules
 **Updates**
@@ -29,13 +31,27 @@ There are none.
 - Both bytes of `T`'s count are used.
 
 **Layout**
-- Reflowing starts off. Then a row is cut off at the display's edge, and a failed cell hides its character, whose position its cursor key still reports.
+- Reflowing starts off. Then cell (r, c) is given the pattern at (view's row + r, view's offset + c), a row is cut off at the display's edges, and a failed cell hides its character, whose position its cursor key still reports.
+- When reflowing, the text is laid out as though the source began at the view. The view's row has the top row as its own, the following source row the second, and so on. If the view is inside a word, the rest counts as a word, and if it's past its row's end, the rest counts as an empty row.
 - When reflowing, a word is a run of patterns that aren't blank. It goes to the first place on its row or the next where it fits whole, and is otherwise split where it stands, with no hyphen.
-- Each source row starts a new row of the display, no higher than its own number. Text that wraps pushes the rows below it down, and may use up an empty one. What passes the bottom is hidden.
-- When reflowing, a source row of nothing but blanks, of any length, gives way as an empty one does. If earlier text has reached or passed the display row of its own number, it gets no cells and pushes nothing down. Otherwise it's laid out on its own row, where cursor keys report its blanks' positions.
+- The row after the bottom row is the top row. So a word with no room in the rest of the bottom row waits for the next screenful if it fits whole on the top row.
+- Each source row starts a new row of the display, no higher than its own. Text that wraps pushes the rows below it down, and may use up an empty one. What passes the bottom is hidden.
+- When reflowing, a source row of nothing but blanks, of any length, gives way as an empty one does. If earlier text has reached or passed its own row, it gets no cells and pushes nothing down. Otherwise it's laid out on its own row, where cursor keys report its blanks' positions.
 - Giving way leaves a row's text and revision alone, and it comes back when its row is free again.
 - Other blanks are dropped where a row wraps, and kept elsewhere.
-- Reflowing may hide the end of the text while working cells are empty, since words are kept whole and each source row starts a new row. The status counts what's hidden.
+- Reflowing may hide the end of the text while working cells are empty, since words are kept whole and each source row starts a new row. The status counts what's hidden, including what's before the view.
+
+**Panning**
+
+Here a character is any pattern but a blank.
+- Only `N` and `G` move the view. Writes, failures, repairs and `R` leave it alone, even past its row's end.
+- With reflowing on, forward goes to the first character, at or after the view, that has no cell. If nothing in that character's row has a cell, not even a blank, it goes to the row's start instead, to keep the indent. It's refused if there's no such character, or no working cell.
+- With reflowing on, back goes to the last view before the present one among (0, 0) and those that panning forward from there would reach, with the present text and failures.
+- With reflowing off, forward adds the display's width to the offset. It's refused unless the view's row or a later one has a character past the right edge.
+- With reflowing off, back subtracts the width, stopping at offset 0. From offset 0 it goes to (0, 0).
+- Back is always refused at (0, 0).
+- `G` checks the row and the offset before the revision. The offset may be past the row's end.
+- Moving the view moves no pin by itself. Cursor requests give positions in the whole source, and a changing cell reports what it last showed in full, even if that was under another view.
 
 **Keys**
 - Keys and fingers belong to the display, and stay down when the connection that pressed them closes.

@@ -88,7 +88,7 @@ fn fill_row(text: [Glyph], edit next: Size, failed: [List<Bool>], row: Size) -> 
   claim next == rules.after_blanks(text, rules.next_at(text, old next, failed, row, result.size))
 
   cells = failed[row]
-  room_below = if failed.get(row + 1) is some(below) { longest_run(below, 0) } else { 0 }
+  room_after = longest_run(failed[row_after(row, failed.size)], 0)
   var glyphs = List<Glyph>()
   for column, is_failed in cells {
     invariant glyphs.size == column and old next <= next <= text.size
@@ -98,7 +98,7 @@ fn fill_row(text: [Glyph], edit next: Size, failed: [List<Bool>], row: Size) -> 
 
     if is_failed
         or next == text.size
-        or waits_for_room(word_size_at(text, next), cells, column, room_below) {
+        or waits_for_room(word_size_at(text, next), cells, column, room_after) {
       glyphs.push(Glyph {})
     } else {
       glyphs.push(text[next])
@@ -112,6 +112,11 @@ fn fill_row(text: [Glyph], edit next: Size, failed: [List<Bool>], row: Size) -> 
   glyphs
 }
 
+// The row after the bottom one is the top row of the next screenful.
+fn row_after(row: Size, rows: Size) -> Size {
+  if row + 1 < rows { row + 1 } else { 0 }
+}
+
 // The size of the word that starts at `at`, or 0 if none does.
 fn word_size_at(text: [Glyph], at: Size) -> Size {
   require at < text.size
@@ -123,16 +128,16 @@ fn word_size_at(text: [Glyph], at: Size) -> Size {
 }
 
 // Whether a word should pass over the cell at `column`, to stay whole further on. It looks no
-// further than the row below, so that one long word can't leave most of the display empty.
-fn waits_for_room(word_size: Size, failed: [Bool], column: Size, room_below: Int) -> Bool {
+// further than the next row, so that one long word can't leave most of the display empty.
+fn waits_for_room(word_size: Size, failed: [Bool], column: Size, room_after: Int) -> Bool {
   require column < failed.size
 
   claim result
     == (not rules.fits_at(failed, column, word_size)
-      and (rules.fits_from(failed, column, word_size) or word_size <= room_below))
+      and (rules.fits_from(failed, column, word_size) or word_size <= room_after))
 
   room_here = failed[column..].find(true) else (failed.size - column)
-  room_here < word_size and word_size <= max(longest_run(failed, column), room_below)
+  room_here < word_size and word_size <= max(longest_run(failed, column), room_after)
 }
 
 // The most working cells that are side by side, from `first` on.

@@ -39,6 +39,14 @@ test "a word that fits on neither row is split where it stands" {
     == ["a h#or", "se#...", "......"]
 }
 
+test "a word with no room on the bottom row waits if it fits on the top row, or else is split" {
+  expect reflowed(["a", "b cde"], ["....", "...."]) == ["a...", "b .."]
+  expect reflowed(["a", "b cde"], ["#...", "...."]) == ["#a..", "b .."]
+  expect reflowed(["a", "b cde"], [".#..", "...."]) == ["a#..", "b cd"]
+  expect reflowed(["a bcd"], ["...."]) == ["a .."]
+  expect reflowed(["a bcdef"], ["...."]) == ["a bc"]
+}
+
 test "blanks are dropped where a row wraps, and kept elsewhere" {
   expect reflowed([" a b   c  d", ""], ["....", "...."]) == [" a b", "c  d"]
   expect reflowed(["ab cd"], ["..#..."]) == ["ab# cd"]

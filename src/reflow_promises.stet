@@ -25,9 +25,14 @@ spec fn has_room(failed: [List<Bool>], row: Int, size: Int) -> Bool {
     and any column in 0..failed[row].size { all_work(failed, row, column, size) }
 }
 
-spec fn has_more_room_below(failed: [List<Bool>], row: Int) -> Bool {
+// The top row comes after the bottom one.
+spec fn row_after(failed: [List<Bool>], row: Int) -> Int {
+  if row + 1 == failed.size { 0 } else { row + 1 }
+}
+
+spec fn has_more_room_after(failed: [List<Bool>], row: Int) -> Bool {
   any size: Size {
-    has_room(failed, row + 1, size) and not has_room(failed, row, size)
+    has_room(failed, row_after(failed, row), size) and not has_room(failed, row, size)
   }
 }
 
@@ -55,7 +60,7 @@ spec fn is_padded(page: Page, padded: Page) -> Bool {
   }
 }
 
-// A word is only split if neither the rest of its row nor the row below has room for it.
+// A word is only split if neither the rest of its row nor the row after it has room for it.
 pub proof fn word_that_fits_is_whole(
   page: Page,
   failed: [List<Bool>],
@@ -68,7 +73,8 @@ pub proof fn word_that_fits_is_whole(
   require is_word(page, line, offset, size)
   require reflowed_at(page, failed, row, column) == page.character_at(line, offset)
   require any at: Size {
-    (at >= column and all_work(failed, row, at, size)) or all_work(failed, row + 1, at, size)
+    (at >= column and all_work(failed, row, at, size))
+      or all_work(failed, row_after(failed, row), at, size)
   }
 
   claim every i in 0..size {
@@ -85,8 +91,8 @@ pub proof fn word_that_fits_is_whole(
   }
 
   prove every at: Size {
-    if all_work(failed, row + 1, at, size) {
-      rules.fits_at(rules.cells_of(failed, row + 1), at, size)
+    if all_work(failed, row_after(failed, row), at, size) {
+      rules.fits_at(rules.cells_of(failed, row_after(failed, row)), at, size)
     }
   }
 
@@ -134,7 +140,7 @@ pub proof fn hidden_only_when_rows_run_out(
     reflowed_at(page, failed, row, column).source is some(source)
       and source.row <= line
       and not is_row_of_blanks(page, source.row)
-  }) or has_more_room_below(failed, row)
+  }) or has_more_room_after(failed, row)
 
   start = rules.start_of(page, failed, row)
   text = page.characters(start.line)
@@ -144,7 +150,7 @@ pub proof fn hidden_only_when_rows_run_out(
   prove page.characters(line)[offset].dots != 0
   prove not is_row_of_blanks(page, start.line)
 
-  // Some cell takes the row's first character, or else that starts a word which only fits below.
+  // Some cell takes the row's first character, or else that starts a word which only fits later.
   if range_list(0, failed[row].size)
         .find_where(column => rules.takes(text, start.offset, failed, row, column))
       is some(first) {

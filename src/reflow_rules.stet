@@ -49,9 +49,11 @@ pub spec fn fits_from(cells: [Bool], column: Int, size: Int) -> Bool {
   any at in column..cells.size { fits_at(cells, at, size) }
 }
 
-// A word of this size fits whole at this cell, or further along its row, or on the row below.
+// A word of this size fits whole at this cell, or further along its row, or on the next. The row
+// after the bottom row is the top row.
 pub spec fn fits_ahead(failed: [List<Bool>], row: Int, column: Int, size: Int) -> Bool {
-  fits_from(cells_of(failed, row), column, size) or fits_from(cells_of(failed, row + 1), 0, size)
+  next_row = if row == failed.size - 1 { 0 } else { row + 1 }
+  fits_from(cells_of(failed, row), column, size) or fits_from(cells_of(failed, next_row), 0, size)
 }
 
 // ## One row

@@ -52,9 +52,10 @@ fn Model.fits(self, at: Int, size: Int) -> Bool {
 }
 
 // The first place on this row or the next where the word fits whole, or else where it stands.
+// The row after the bottom row is the top row, and a word that goes there is off this screenful.
 fn Model.place_for_word(self, at: Int, size: Int) -> Int {
-  for place in at..min((at / width + 2) * width, @cells.size) {
-    if @fits(place, size) { return place }
+  for place in at..(at / width + 2) * width {
+    if @fits(place % @cells.size, size) { return min(place, @cells.size) }
   }
 
   at

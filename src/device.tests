@@ -26,11 +26,12 @@ test "the pins, the counts, every cursor key and the chords agree with the model
 }
 
 test "adding blanks to the ends of rows moves no character, and hides none" (seed: u64) {
-  var rng = random.new(seed)
+  var rng = random.new(seed), model = Model()
   var plain = Device { display: Display(height, width), power: pins_per_tick, pace: :manual }
   var padded = copy plain
   for step in 0..180 {
-    command = Model().random_command(edit rng, step)
+    command = model.random_command(edit rng, step)
+    _ = refusal_from(() => model.apply(command))
     padded_command: Command = if command is :write(row, line) {
       blanks = List.filled(rng.below(3 * width), u8(0))
       :write(row, Line { ..line, patterns: line.patterns + blanks })

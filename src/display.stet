@@ -1,18 +1,20 @@
 // The display: the source text, and the cells that it's laid out on.
 import ./cell { Cell, Condition, Finger, stood_still }
-import ./geometry { ColumnCount, RowCount, Spot }
+import ./geometry { ColumnCount, RowCount, Spot, max_cells }
 import ./layout
 import ./page { Glyph, Line, Page, Position }
 import ./reflow
 import ./reflow_rules { is_reflowed, reflowed_at }
 import ./refusal { Refusal }
 import ./row { Row, moved_pins_were_movable, pins_moved_in_row, row_only_advanced }
+import ./view { Excerpt, View, home }
 
 pub type Display {
   pub readonly page: Page,
   pub readonly rows: List<Row>,
   pub readonly columns: ColumnCount,
   pub readonly is_reflowing: Bool = false,
+  pub readonly view: View = home,
 }
   claim @rows.size == @page.lines.size
   claim every row in @rows { row.cells.size == @columns }
@@ -23,18 +25,24 @@ pub type Display {
   }
 
   // Each cell is aimed at just the character that the layout's rules give it.
-  claim if not @is_reflowing { layout.is_fixed(targets_of(@rows), @page) }
-  claim if @is_reflowing { is_reflowed(targets_of(@rows), @page, failures_of(@rows)) }
+  claim if not @is_reflowing { layout.is_fixed(targets_of(@rows), @page, @view) }
+  claim if @is_reflowing {
+    is_reflowed(targets_of(@rows), Excerpt { page: @page, view: @view }, failures_of(@rows))
+  }
 
-  // While it's reflowing, no text is given to a failed cell, and none is skipped or out of order.
-  claim if @is_reflowing { avoids_failed_cells(@rows) and reads_as_source(@rows, @page) }
+  // While it's reflowing, no text is given to a failed cell, and from the view on, none is skipped
+  // or out of order.
+  claim if @is_reflowing {
+    avoids_failed_cells(@rows) and reads_as_source(@rows, Excerpt { page: @page, view: @view })
+  }
 
 pub spec fn targets_of(rows: [Row]) -> [List<Glyph>] {
   rows.map(row => row.cells.map(cell => cell.target))
 }
 
-pub spec fn reads_as_source(rows: [Row], page: Page) -> Bool {
-  reflow.placed_text(targets_of(rows)).is_prefix_of(reflow.source_text(page, page.lines.size))
+pub spec fn reads_as_source(rows: [Row], excerpt: Excerpt) -> Bool {
+  reflow.placed_text(targets_of(rows))
+    .is_prefix_of(reflow.source_text(excerpt, excerpt.page.lines.size))
 }
 
 pub spec fn avoids_failed_cells(rows: [Row]) -> Bool {
@@ -87,7 +95,7 @@ pub fn Display.write(edit self, row: Size, take line: Line) fails Refusal {
   claim fingers_of(@rows) == fingers_of(old @rows), failures_of(@rows) == failures_of(old @rows)
 
   @page.write(row, line)
-  aim(edit @rows, @page, @columns, @is_reflowing)
+  aim(edit @rows, @page, @view, @columns, @is_reflowing)
 }
 
 pub fn Display.set_failed(edit self, spot: Spot, is_failed: Bool) fails Refusal {
@@ -97,7 +105,7 @@ pub fn Display.set_failed(edit self, spot: Spot, is_failed: Bool) fails Refusal 
 
   @check_spot(spot)
   @rows[spot.row].cells[spot.column].set_failed(is_failed)
-  aim(edit @rows, @page, @columns, @is_reflowing)
+  aim(edit @rows, @page, @view, @columns, @is_reflowing)
 }
 
 pub fn Display.set_reflowing(edit self, is_reflowing: Bool) {
@@ -105,7 +113,7 @@ pub fn Display.set_reflowing(edit self, is_reflowing: Bool) {
   claim fingers_of(@rows) == fingers_of(old @rows), failures_of(@rows) == failures_of(old @rows)
 
   @is_reflowing = is_reflowing
-  aim(edit @rows, @page, @columns, @is_reflowing)
+  aim(edit @rows, @page, @view, @columns, @is_reflowing)
 }
 
 // How many characters, apart from blanks, have no working cell to show them.
@@ -116,8 +124,12 @@ pub fn Display.hidden_count(self) -> Int {
   written - placed
 }
 
+fn failed_cells(rows: [Row]) -> List<List<Bool>> {
+  rows.map(row => row.cells.map(cell => cell.is_failed))
+}
+
 // Lays the page out afresh, and gives each cell its new target.
-fn aim(edit rows: List<Row>, page: Page, columns: ColumnCount, is_reflowing: Bool) {
+fn aim(edit rows: List<Row>, page: Page, view: View, columns: ColumnCount, is_reflowing: Bool) {
   proved require rows.size == page.lines.size, every row in rows { row.cells.size == columns }
 
   claim rows.size == page.lines.size, every row in rows { row.cells.size == columns }
@@ -125,21 +137,46 @@ fn aim(edit rows: List<Row>, page: Page, columns: ColumnCount, is_reflowing: Boo
     every cell in row.cells { page.agrees_with(cell.target) }
   }
 
-  claim if is_reflowing { avoids_failed_cells(rows) and reads_as_source(rows, page) }
-  claim if not is_reflowing { layout.is_fixed(targets_of(rows), page) }
-  claim if is_reflowing { is_reflowed(targets_of(rows), page, failures_of(rows)) }
+  claim if is_reflowing {
+    avoids_failed_cells(rows) and reads_as_source(rows, Excerpt { page, view })
+  }
+
+  claim if not is_reflowing { layout.is_fixed(targets_of(rows), page, view) }
+  claim if is_reflowing {
+    is_reflowed(targets_of(rows), Excerpt { page, view }, failures_of(rows))
+  }
+
   claim all_stood_still(old rows, rows)
   claim fingers_of(rows) == fingers_of(old rows), failures_of(rows) == failures_of(old rows)
 
   targets = if is_reflowing {
-    reflow.lay_out(page, rows.map(row => row.cells.map(cell => cell.is_failed)), columns)
+    reflow.lay_out(Excerpt { page, view }, failed_cells(rows), columns)
   } else {
-    layout.fixed(page, columns)
+    layout.fixed(page, view, columns)
   }
 
   for at, glyphs in targets { rows[at].aim(glyphs) }
 
   prove targets_of(rows) == targets
+}
+
+// ## The view
+
+// A position only means something in the revision of the row that it was taken from.
+pub fn Display.go_to(edit self, position: Position) fails Refusal {
+  claim succeeds
+    == (position.row < @page.lines.size
+      and position.offset <= 4095
+      and position.revision == @page.lines[position.row].revision)
+  claim @view
+    == if succeeds { View { row: position.row, offset: position.offset } } else { old @view }
+  claim all_stood_still(old @rows, @rows)
+  claim fingers_of(@rows) == fingers_of(old @rows), failures_of(@rows) == failures_of(old @rows)
+
+  if position.row >= @page.lines.size or position.offset >= max_cells { fail Refusal.out_of_range }
+  if position.revision != @page.lines[position.row].revision { fail Refusal.superseded }
+  @view = View { row: position.row, offset: position.offset }
+  aim(edit @rows, @page, @view, @columns, @is_reflowing)
 }
 
 // ## Fingers
@@ -209,14 +246,21 @@ pub fn Display.cursor_request(self, spot: Spot) -> CursorRequest fails Refusal {
     })
   }
 
-  // With reflowing off, that's the key's own row and column, if the text reaches that far.
+  // With reflowing off, that's the key's own row and column counted from the view, if the text
+  // reaches that far.
   claim if succeeds and not @is_reflowing and result.condition is not :changing {
-    result.source == @page.character_at(spot.row, spot.column).source
+    result.source == @page.character_at(@view.row + spot.row, @view.offset + spot.column).source
   }
 
   // With it on, that's the position of the character that's reflowed to this cell.
   claim if succeeds and @is_reflowing and result.condition is not :changing {
-    result.source == reflowed_at(@page, failures_of(@rows), spot.row, spot.column).source
+    result.source
+      == reflowed_at(
+        Excerpt { page: @page, view: @view },
+        failures_of(@rows),
+        spot.row,
+        spot.column,
+      ).source
   }
 
   @check_spot(spot)

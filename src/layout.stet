@@ -1,31 +1,37 @@
 // Decides which character of the source each cell is given.
 import ./geometry { ColumnCount }
 import ./page { Glyph, Page }
+import ./view { View }
 
 // A glyph for each cell, by row and then by column.
 pub type Layout = List<List<Glyph>>
 
-// Each cell has the character at its own row and column.
-pub spec fn is_fixed(layout: [List<Glyph>], page: Page) -> Bool {
+// Each cell has the character at its own row and column, counted from the view.
+pub spec fn is_fixed(layout: [List<Glyph>], page: Page, view: View) -> Bool {
   every row, glyphs in layout {
-    every column, glyph in glyphs { glyph == page.character_at(row, column) }
+    every column, glyph in glyphs {
+      glyph == page.character_at(view.row + row, view.offset + column)
+    }
   }
 }
 
-// Puts each character at its own row and column, and cuts off a row that's too long.
-pub fn fixed(page: Page, columns: ColumnCount) -> Layout {
+// Puts each character at its own row and column, counted from the view, and cuts off the rest.
+pub fn fixed(page: Page, view: View, columns: ColumnCount) -> Layout {
   claim result.size == page.lines.size
   claim every glyphs in result { glyphs.size == columns }
   claim every glyphs in result {
     every glyph in glyphs { page.agrees_with(glyph) }
   }
 
-  claim is_fixed(result, page)
+  claim is_fixed(result, page, view)
 
   var layout: Layout = []
-  for row, line in page.lines {
+  for row in view.row..view.row + page.lines.size {
+    size = page.lines.get(row)?.patterns.size else 0
     var glyphs = List.filled(columns, Glyph {})
-    for offset in 0..min(line.patterns.size, columns) { glyphs[offset] = page.glyph(row, offset) }
+    for column in 0..min(size - view.offset, columns) {
+      glyphs[column] = page.glyph(row, view.offset + column)
+    }
 
     layout.push(glyphs)
   }

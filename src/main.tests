@@ -47,6 +47,10 @@ fn reflow(is_on: Bool) -> List<u8> {
   frame('R', [if is_on { 1 } else { 0 }])
 }
 
+fn go_to(row: u8, offset: u16, revision: u32) -> List<u8> {
+  frame('G', concat([[row], offset.be_bytes(), revision.be_bytes()]))
+}
+
 fn hidden_characters() -> u32? { send("script", frame('S', [])).be32(7) }
 
 // Sends commands that all have to succeed.
@@ -98,6 +102,8 @@ test "a frame that's malformed or too large closes the connection" {
       frame('P', [0]),
       frame('D', [16]),
       frame('B', [0, 0, 2]),
+      frame('G', [0, 0, 0, 0, 0, 0]),
+      frame('G', [0, 0, 0, 0, 0, 0, 0, 0]),
       write(0, 1, List.filled(4097, u8(1))),
     )
     reply = write_bytes("a", bad + write(0, 5, []), 1s)
@@ -685,6 +691,28 @@ test "a row of blanks gives way to a row that was pushed down, until it has a ch
   })
 }
 
+// ## The view
+
+test "a caller can put the view at a position, in just the revision that its row has" {
+  with_four_rows(() => {
+    script([write(1, 70_000, braille("a".repeat(4093) + "bcd")), write(2, 1, braille("ef"))])
+    expect send("a", go_to(1, 4094, each(0, 4464, 69_999, 70_001))) == superseded
+    expect send("a", each(go_to(4, 0, 0), go_to(1, 4096, 70_000), go_to(1, 4096, 9)))
+      == out_of_range
+    expect_shown(["", "aaaaaaaa", "ef", ""], hidden: 4088)
+
+    script([go_to(1, 4094, 70_000)])
+    expect_shown(["cd", "", "", ""], hidden: 4096)
+    expect tap(0, 1) == (settled, source(1, 4095, 70_000))
+    script([reflow(true)])
+    expect_shown(["cd", "ef", "", ""], hidden: 4094)
+    expect tap(1, 1) == (settled, source(2, 1, 1))
+
+    script([go_to(0, 4095, 0)])  // A row that was never written has revision 0.
+    expect_shown(["", "aaaaaaaa", "aaaaaaaa", "aaaaaaaa"], hidden: 4074)
+  })
+}
+
 // ## Against the slow model
 
 fn key_bytes(key: KeyId) -> List<u8> {
@@ -703,6 +731,7 @@ fn command_frame(command: Command) -> List<u8> {
     :set_failed(spot, true) => break_cell(spot.row, spot.column)
     :set_failed(spot, false) => repair_cell(spot.row, spot.column)
     :set_reflowing(is_on) => reflow(is_on)
+    :go_to(position) => go_to(u8(position.row), u16(position.offset), position.revision)
     :press(key) => press(key_bytes(key))
     :release(key) => release(key_bytes(key))
     :release_all => frame('A', [])

@@ -5,8 +5,6 @@ import ./refusal { Refusal }
 // A row of the source. In each pattern, bit 0 is dot 1 and bit 7 is dot 8.
 pub data Line { revision: u32 = 0, patterns: Patterns = [] }
 
-pub fn Line.is_blank(self) -> Bool { @patterns.all(dots => dots == 0) }
-
 pub type Patterns = List<u8> where it.size <= max_cells
 
 // Where a character is in the source, and in which update of its row.
@@ -53,27 +51,9 @@ pub spec fn Page.character_at(self, row: Int, offset: Int) -> Glyph {
   Glyph { dots: line.patterns[offset], source: Position { row, offset, revision: line.revision } }
 }
 
-pub spec fn Page.characters(self, row: Int) -> [Glyph] {
-  if not (0 <= row < @lines.size) { return [] }
-  range_list(0, @lines[row].patterns.size).map(offset => @character_at(row, offset))
-}
-
 pub fn Page.glyph(self, row: Size, offset: Size) -> Glyph {
   claim @agrees_with(result), result == @character_at(row, offset)
 
   line = @lines[row]
   Glyph { dots: line.patterns[offset], source: Position { row, offset, revision: line.revision } }
-}
-
-pub fn Page.glyphs(self, row: Size) -> List<Glyph> {
-  require row < @lines.size
-
-  claim result == @characters(row)
-  claim every glyph in result { @agrees_with(glyph) }
-  claim result.size == @lines[row].patterns.size
-  claim every offset, glyph in result {
-    glyph.source is some(source) and source.row == row and source.offset == offset
-  }
-
-  List.filled_by(@lines[row].patterns.size, offset => @glyph(row, offset))
 }

@@ -22,6 +22,7 @@ pub type Command =
   | set_finger(Spot, Finger?)
   | set_failed(Spot, is_failed: Bool)
   | set_reflowing(Bool)
+  | go_to(Position)
   | press(KeyId)
   | release(KeyId)
   | release_all
@@ -60,6 +61,10 @@ pub fn decode(frame: Frame) -> Request fails Refusal {
     match result {
       :command(:write(_, line)) =>
         frame.payload.size >= 5 and line.revision == big_endian(frame.payload[1..5])
+      :command(:go_to(position)) => frame.payload.size == 7
+        and position.row == frame.payload[0]
+        and position.offset == big_endian(frame.payload[1..3])
+        and position.revision == big_endian(frame.payload[3..])
       :command(:tick(count)) => count == big_endian(frame.payload)
       :listen(some(number)) => number == big_endian(frame.payload)
       :listen(none) => frame.payload.is_empty()
@@ -87,6 +92,7 @@ fn read_command(kind: u8, edit fields: Cursor) -> Command {
   match kind {
     'W' => :write(fields.u8(), read_line(edit fields))
     'R' => :set_reflowing(read_flag(edit fields))
+    'G' => :go_to(Position { row: fields.u8(), offset: fields.be16(), revision: fields.be32() })
     'D' => :press(read_key(edit fields))
     'U' => :release(read_key(edit fields))
     'A' => :release_all

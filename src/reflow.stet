@@ -1,8 +1,9 @@
-// Lays the source out around failed cells. Each source row is a paragraph, which starts on its own
-// row of the display unless the text above has pushed it down.
+// Lays the source out from the view, around failed cells. Each source row is a paragraph, which
+// starts on its own row of the display unless the text above has pushed it down.
 import ./geometry { ColumnCount }
 import ./layout { Layout }
-import ./page { Glyph, Page }
+import ./page { Glyph }
+import ./view { Excerpt }
 import ./reflow_rules as rules
 
 pub spec fn without_blanks(glyphs: [Glyph]) -> [Glyph] { glyphs.filter(glyph => glyph.dots != 0) }
@@ -12,20 +13,20 @@ pub spec fn placed_text(layout: [List<Glyph>]) -> [Glyph] {
   layout.flat_map(glyphs => without_blanks(glyphs))
 }
 
-// The characters of the first `rows` rows of the source.
-pub spec fn source_text(page: Page, rows: Int) -> [Glyph] {
-  if not (0 < rows <= page.lines.size) { return [] }
-  source_text(page, rows - 1) + without_blanks(page.glyphs(rows - 1))
+// The characters of the first `rows` rows of the source, from the view on.
+pub spec fn source_text(excerpt: Excerpt, rows: Int) -> [Glyph] {
+  if rows <= 0 { return [] }
+  source_text(excerpt, rows - 1) + without_blanks(excerpt.characters(rows - 1))
 }
 
 // `failed` says whether each cell has failed, by row and then by column.
-pub fn lay_out(page: Page, failed: [List<Bool>], columns: ColumnCount) -> Layout {
-  require failed.size == page.lines.size, every cells in failed { cells.size == columns }
+pub fn lay_out(excerpt: Excerpt, failed: [List<Bool>], columns: ColumnCount) -> Layout {
+  require failed.size == excerpt.page.lines.size, every cells in failed { cells.size == columns }
 
-  claim result.size == page.lines.size
+  claim result.size == excerpt.page.lines.size
   claim every glyphs in result { glyphs.size == columns }
   claim every glyphs in result {
-    every glyph in glyphs { page.agrees_with(glyph) }
+    every glyph in glyphs { excerpt.page.agrees_with(glyph) }
   }
 
   // A failed cell is given nothing.
@@ -36,30 +37,31 @@ pub fn lay_out(page: Page, failed: [List<Bool>], columns: ColumnCount) -> Layout
   }
 
   // The characters are the source's, in order, and only the end of the text can be missing.
-  claim placed_text(result).is_prefix_of(source_text(page, page.lines.size))
+  claim placed_text(result).is_prefix_of(source_text(excerpt, excerpt.page.lines.size))
 
-  claim rules.is_reflowed(result, page, failed)
+  claim rules.is_reflowed(result, excerpt, failed)
 
   var layout: Layout = []
-  for row in 0..page.lines.size {
-    invariant placed_text(layout) == source_text(page, row)
-    invariant rules.start_of(page, failed, layout.size) == rules.resumed(page, row, 0, layout.size)
+  for row in 0..excerpt.page.lines.size {
+    invariant placed_text(layout) == source_text(excerpt, row)
+    invariant rules.start_of(excerpt, failed, layout.size)
+      == rules.resumed(excerpt, row, 0, layout.size)
 
     // A source row that's empty or all blanks gives way to any text that has run onto its row.
-    prove page.lines[row].is_blank() == not rules.has_text_left(page, row, 0)
-    if layout.size > row and page.lines[row].is_blank() { continue }
+    prove excerpt.is_blank(row) == not rules.has_text_left(excerpt, row, 0)
+    if layout.size > row and excerpt.is_blank(row) { continue }
 
-    text = page.glyphs(row)
+    text = excerpt.glyphs(row)
     var next: Size = 0
     while next < text.size or layout.size <= row {
-      invariant placed_text(layout) == source_text(page, row) + without_blanks(text[..next])
-      invariant next == text.size or layout.size <= row or rules.has_text_left(page, row, next)
-      invariant rules.is_reflowed(layout, page, failed)
-      invariant rules.start_of(page, failed, layout.size)
-        == rules.resumed(page, row, next, layout.size)
+      invariant placed_text(layout) == source_text(excerpt, row) + without_blanks(text[..next])
+      invariant next == text.size or layout.size <= row or rules.has_text_left(excerpt, row, next)
+      invariant rules.is_reflowed(layout, excerpt, failed)
+      invariant rules.start_of(excerpt, failed, layout.size)
+        == rules.resumed(excerpt, row, next, layout.size)
 
       if layout.size == failed.size {
-        proof source_text_grows(page, row + 1, page.lines.size)
+        proof source_text_grows(excerpt, row + 1, excerpt.page.lines.size)
         return layout
       }
 
@@ -168,11 +170,11 @@ fn longest_run(failed: [Bool], first: Size) -> Int {
   longest
 }
 
-proof fn source_text_grows(page: Page, fewer: Int, more: Int) {
-  require 0 <= fewer <= more <= page.lines.size
+proof fn source_text_grows(excerpt: Excerpt, fewer: Int, more: Int) {
+  require 0 <= fewer <= more
   decreases more
 
-  claim source_text(page, fewer).is_prefix_of(source_text(page, more))
+  claim source_text(excerpt, fewer).is_prefix_of(source_text(excerpt, more))
 
-  if fewer < more { source_text_grows(page, fewer, more - 1) }
+  if fewer < more { source_text_grows(excerpt, fewer, more - 1) }
 }

@@ -1,5 +1,6 @@
 import ./layout
-import ./page { Line }
+import ./page { Line, Page }
+import ./view { View, home }
 
 // Letters stand for themselves as dot patterns, and a space is a blank.
 fn page_of(rows: [Str]) -> Page {
@@ -12,10 +13,11 @@ fn page_of(rows: [Str]) -> Page {
 }
 
 // In `damage` and the result, # is a failed cell. In the result, a dot is padding.
-fn reflowed(rows: [Str], damage: [Str]) -> List<Text> {
+fn reflowed(rows: [Str], damage: [Str], view: View = home) -> List<Text> {
   failed = damage.map(cells => cells.bytes.map(cell => cell == '#'))
+  page = page_of(rows)
   var pictures = List<Text>()
-  for row, glyphs in lay_out(page_of(rows), failed, damage[0].size) {
+  for row, glyphs in lay_out(Excerpt { page, view }, failed, damage[0].size) {
     var picture = copy damage[row].bytes
     for column, glyph in glyphs {
       if glyph.source is not none {
@@ -82,6 +84,21 @@ test "a row whose cells have all failed is passed over" {
   expect reflowed(["ab", "c"], ["##", "##"]) == ["##", "##"]
 }
 
+test "the view's row has the top row as its own" {
+  working: List<Str> = ["...", "...", "..."]
+  expect reflowed(["a", "b c", "d"], working, View { row: 1, offset: 1 }) == [" c.", "d..", "..."]
+  expect reflowed(["a", "b", "c"], working, View { row: 2, offset: 0 }) == ["c..", "...", "..."]
+}
+
+test "the rest of a word that the view is in counts as a word" {
+  expect reflowed(["abcde"], [".#.."], View { row: 0, offset: 3 }) == [".#de"]
+}
+
+test "past its row's end, the view is on an empty row" {
+  expect reflowed(["ab", "c"], ["..", ".."], View { row: 0, offset: each(2, 3, 4095) })
+    == ["..", "c."]
+}
+
 type ShortRow = List<Bool> where it.size <= 6
 
 test "text that fits on a healthy display stays where it was written" (rows: [ShortRow; 3]) {
@@ -90,5 +107,6 @@ test "text that fits on a healthy display stays where it was written" (rows: [Sh
     page.write(row, Line { revision: 1, patterns: marks.map(mark => if mark { u8(1) } else { 0 }) })
   }
 
-  expect lay_out(page, List.filled(3, List.filled(6, false)), 6) == layout.fixed(page, 6)
+  expect lay_out(Excerpt { page, view: home }, List.filled(3, List.filled(6, false)), 6)
+    == layout.fixed(page, home, 6)
 }

@@ -3,6 +3,7 @@
 part proofs/reflow_promises
 
 import ./page { Glyph, Page }
+import ./view { Excerpt }
 import ./reflow_rules as rules
 import ./reflow_rules { reflowed_at }
 
@@ -13,11 +14,11 @@ spec fn all_work(failed: [List<Bool>], row: Int, column: Int, count: Int) -> Boo
     and every at in column..column + count { not failed[row][at] }
 }
 
-spec fn is_word(page: Page, line: Int, offset: Int, size: Int) -> Bool {
+spec fn is_word(excerpt: Excerpt, line: Int, offset: Int, size: Int) -> Bool {
   size > 0
-    and page.character_at(line, offset - 1).dots == 0
-    and page.character_at(line, offset + size).dots == 0
-    and every at in offset..offset + size { page.character_at(line, at).dots != 0 }
+    and excerpt.character_at(line, offset - 1).dots == 0
+    and excerpt.character_at(line, offset + size).dots == 0
+    and every at in offset..offset + size { excerpt.character_at(line, at).dots != 0 }
 }
 
 spec fn has_room(failed: [List<Bool>], row: Int, size: Int) -> Bool {
@@ -37,21 +38,21 @@ spec fn has_more_room_after(failed: [List<Bool>], row: Int) -> Bool {
 }
 
 // There's a character at this position, other than a blank, and no cell has it.
-spec fn is_hidden(page: Page, failed: [List<Bool>], line: Int, offset: Int) -> Bool {
-  page.character_at(line, offset).dots != 0 and every row, cells in failed {
+spec fn is_hidden(excerpt: Excerpt, failed: [List<Bool>], line: Int, offset: Int) -> Bool {
+  excerpt.character_at(line, offset).dots != 0 and every row, cells in failed {
     every column in 0..cells.size {
-      reflowed_at(page, failed, row, column) != page.character_at(line, offset)
+      reflowed_at(excerpt, failed, row, column) != excerpt.character_at(line, offset)
     }
   }
 }
 
-spec fn is_row_of_blanks(page: Page, line: Int) -> Bool {
-  every glyph in page.characters(line) { glyph.dots == 0 }
+spec fn is_row_of_blanks(excerpt: Excerpt, line: Int) -> Bool {
+  every glyph in excerpt.characters(line) { glyph.dots == 0 }
 }
 
 // The second page is the first, with any number of blanks added to the end of each line. Their
 // revisions may differ.
-spec fn is_padded(page: Page, padded: Page) -> Bool {
+spec fn is_padded_page(page: Page, padded: Page) -> Bool {
   padded.lines.size == page.lines.size and every at, line in page.lines {
     line.patterns.size <= padded.lines[at].patterns.size
       and every offset, dots in padded.lines[at].patterns {
@@ -60,9 +61,13 @@ spec fn is_padded(page: Page, padded: Page) -> Bool {
   }
 }
 
+spec fn is_padded(excerpt: Excerpt, padded: Excerpt) -> Bool {
+  padded.view == excerpt.view and is_padded_page(excerpt.page, padded.page)
+}
+
 // A word is only split if neither the rest of its row nor the row after it has room for it.
 pub proof fn word_that_fits_is_whole(
-  page: Page,
+  excerpt: Excerpt,
   failed: [List<Bool>],
   line: Size,
   offset: Size,
@@ -70,20 +75,20 @@ pub proof fn word_that_fits_is_whole(
   row: Size,
   column: Size,
 ) {
-  require is_word(page, line, offset, size)
-  require reflowed_at(page, failed, row, column) == page.character_at(line, offset)
+  require is_word(excerpt, line, offset, size)
+  require reflowed_at(excerpt, failed, row, column) == excerpt.character_at(line, offset)
   require any at: Size {
     (at >= column and all_work(failed, row, at, size))
       or all_work(failed, row_after(failed, row), at, size)
   }
 
   claim every i in 0..size {
-    reflowed_at(page, failed, row, column + i) == page.character_at(line, offset + i)
+    reflowed_at(excerpt, failed, row, column + i) == excerpt.character_at(line, offset + i)
   }
 
-  start = rules.start_of(page, failed, row)
-  text = page.characters(line)
-  placed_when_next(page, failed, line, offset, row, column)
+  start = rules.start_of(excerpt, failed, row)
+  text = excerpt.characters(line)
+  placed_when_next(excerpt, failed, line, offset, row, column)
   prove rules.word_end(text, offset) == offset + size
   prove rules.word_size(text, offset) == size
   prove every at: Size {
@@ -99,7 +104,7 @@ pub proof fn word_that_fits_is_whole(
   prove rules.fits_ahead(failed, row, column, size)
   prove all_work(failed, row, column, size)
   prove every i in 0..size {
-    reflowed_at(page, failed, row, column + i) == page.character_at(line, offset + i)
+    reflowed_at(excerpt, failed, row, column + i) == excerpt.character_at(line, offset + i)
   } by {
     word_carries_on(text, start.offset, failed, row, column, offset, i)
   }
@@ -107,7 +112,7 @@ pub proof fn word_that_fits_is_whole(
 
 // A line carries on in the very next cell, whenever there's room to reach a blank or its end.
 pub proof fn no_room_is_wasted(
-  page: Page,
+  excerpt: Excerpt,
   failed: [List<Bool>],
   line: Size,
   offset: Size,
@@ -115,47 +120,47 @@ pub proof fn no_room_is_wasted(
   row: Size,
   column: Size,
 ) {
-  require page.character_at(line, offset).source is not none
-  require reflowed_at(page, failed, row, column) == page.character_at(line, offset)
+  require excerpt.character_at(line, offset).source is not none
+  require reflowed_at(excerpt, failed, row, column) == excerpt.character_at(line, offset)
   require room > 0, all_work(failed, row, column + 1, room)
-  require any end in offset + 1..=offset + 1 + room { page.character_at(line, end).dots == 0 }
+  require any end in offset + 1..=offset + 1 + room { excerpt.character_at(line, end).dots == 0 }
 
-  claim reflowed_at(page, failed, row, column + 1) == page.character_at(line, offset + 1)
+  claim reflowed_at(excerpt, failed, row, column + 1) == excerpt.character_at(line, offset + 1)
 }
 
 // A character is only hidden once the rows have run out. Each one from its own down holds text from
 // its line or an earlier one that isn't all blanks, or has no working cell, or has less room for a
 // word than the next.
 pub proof fn hidden_only_when_rows_run_out(
-  page: Page,
+  excerpt: Excerpt,
   failed: [List<Bool>],
   line: Size,
   offset: Size,
   row: Size,
 ) {
-  require is_hidden(page, failed, line, offset)
+  require is_hidden(excerpt, failed, line, offset)
   require line <= row < failed.size, failed[row].has(false)
 
   claim (any column in 0..failed[row].size {
-    reflowed_at(page, failed, row, column).source is some(source)
-      and source.row <= line
-      and not is_row_of_blanks(page, source.row)
+    reflowed_at(excerpt, failed, row, column).source is some(source)
+      and source.row - excerpt.view.row <= line
+      and not is_row_of_blanks(excerpt, source.row - excerpt.view.row)
   }) or has_more_room_after(failed, row)
 
-  start = rules.start_of(page, failed, row)
-  text = page.characters(start.line)
+  start = rules.start_of(excerpt, failed, row)
+  text = excerpt.characters(start.line)
   size = rules.word_size(text, start.offset)
-  never_passed(page, failed, line, offset, row)
-  start_has_text(page, failed, row)
-  prove page.characters(line)[offset].dots != 0
-  prove not is_row_of_blanks(page, start.line)
+  never_passed(excerpt, failed, line, offset, row)
+  start_has_text(excerpt, failed, row)
+  prove excerpt.characters(line)[offset].dots != 0
+  prove not is_row_of_blanks(excerpt, start.line)
 
   // Some cell takes the row's first character, or else that starts a word which only fits later.
   if range_list(0, failed[row].size)
         .find_where(column => rules.takes(text, start.offset, failed, row, column))
       is some(first) {
     waits_until_taken(text, start.offset, failed, row, first)
-    prove reflowed_at(page, failed, row, first) == page.character_at(start.line, start.offset)
+    prove reflowed_at(excerpt, failed, row, first) == excerpt.character_at(start.line, start.offset)
   } else if failed[row].find(false) is some(working) {
     prove not rules.takes(text, start.offset, failed, row, working)
     prove size > 0
@@ -164,76 +169,81 @@ pub proof fn hidden_only_when_rows_run_out(
 }
 
 // Reflowing moves and hides nothing while each line fits on its own row's working cells.
-pub proof fn text_that_fits_stays_put(page: Page, failed: [List<Bool>], row: Size, column: Size) {
-  require every line in 0..=row { all_work(failed, line, 0, page.characters(line).size) }
-
-  claim reflowed_at(page, failed, row, column) == page.character_at(row, column)
-
-  starts_own_line(page, failed, row)
-  fills_from_the_left(page.characters(row), failed, row, column)
-}
-
-// A row of blanks is never laid out on a row other than its own.
-pub proof fn row_of_blanks_is_never_moved(
-  page: Page,
+pub proof fn text_that_fits_stays_put(
+  excerpt: Excerpt,
   failed: [List<Bool>],
   row: Size,
   column: Size,
 ) {
-  claim if reflowed_at(page, failed, row, column).source is some(source)
-      and is_row_of_blanks(page, source.row) {
-    source.row == row
+  require every line in 0..=row { all_work(failed, line, 0, excerpt.characters(line).size) }
+
+  claim reflowed_at(excerpt, failed, row, column) == excerpt.character_at(row, column)
+
+  starts_own_line(excerpt, failed, row)
+  fills_from_the_left(excerpt.characters(row), failed, row, column)
+}
+
+// A row of blanks is never laid out on a row other than its own.
+pub proof fn row_of_blanks_is_never_moved(
+  excerpt: Excerpt,
+  failed: [List<Bool>],
+  row: Size,
+  column: Size,
+) {
+  claim if reflowed_at(excerpt, failed, row, column).source is some(source)
+      and is_row_of_blanks(excerpt, source.row - excerpt.view.row) {
+    source.row - excerpt.view.row == row
   }
 
-  start_has_text(page, failed, row)
+  start_has_text(excerpt, failed, row)
 }
 
 // Adding blanks to the ends of lines moves no other character. Each cell keeps the one that it had,
 // and a cell that had none is given an added blank or nothing.
 pub proof fn padding_moves_nothing(
-  page: Page,
-  padded: Page,
+  excerpt: Excerpt,
+  padded: Excerpt,
   failed: [List<Bool>],
   row: Size,
   column: Size,
 ) {
-  require is_padded(page, padded)
+  require is_padded(excerpt, padded)
 
-  claim reflowed_at(page, failed, row, column)
+  claim reflowed_at(excerpt, failed, row, column)
     == match reflowed_at(padded, failed, row, column).source {
-      some(source) => page.character_at(source.row, source.offset)
+      some(source) => excerpt.page.character_at(source.row, source.offset)
       none => Glyph {}
     }
 
-  start = rules.start_of(page, failed, row)
-  padding_keeps_start(page, padded, failed, row)
-  start_has_text(page, failed, row)
-  padding_keeps_next(page, padded, start.line, start.offset, failed, row, column)
+  start = rules.start_of(excerpt, failed, row)
+  padding_keeps_start(excerpt, padded, failed, row)
+  start_has_text(excerpt, failed, row)
+  padding_keeps_next(excerpt, padded, start.line, start.offset, failed, row, column)
 }
 
 // Adding blanks to the ends of lines hides no character, and reveals none.
 pub proof fn padding_hides_nothing(
-  page: Page,
-  padded: Page,
+  excerpt: Excerpt,
+  padded: Excerpt,
   failed: [List<Bool>],
   line: Size,
   offset: Size,
 ) {
-  require is_padded(page, padded)
+  require is_padded(excerpt, padded)
 
-  claim is_hidden(padded, failed, line, offset) == is_hidden(page, failed, line, offset)
+  claim is_hidden(padded, failed, line, offset) == is_hidden(excerpt, failed, line, offset)
 
   // Both pages have the same characters other than blanks, and each is given the same cells.
-  prove padded.character_at(line, offset).dots == page.character_at(line, offset).dots
+  prove padded.character_at(line, offset).dots == excerpt.character_at(line, offset).dots
 
-  if page.character_at(line, offset).dots != 0 {
+  if excerpt.character_at(line, offset).dots != 0 {
     prove every row, cells in failed {
       every column in 0..cells.size {
-        (reflowed_at(page, failed, row, column) == page.character_at(line, offset))
+        (reflowed_at(excerpt, failed, row, column) == excerpt.character_at(line, offset))
           == (reflowed_at(padded, failed, row, column) == padded.character_at(line, offset))
       }
     } by {
-      padding_moves_nothing(page, padded, failed, row, column)
+      padding_moves_nothing(excerpt, padded, failed, row, column)
     }
   }
 }

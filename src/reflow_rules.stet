@@ -1,7 +1,8 @@
 // What a reflowed layout has to be, for the claims. This shares no code with reflow.stet.
 //
 // `failed` says whether each cell has failed, by row and then by column.
-import ./page { Glyph, Page }
+import ./page { Glyph }
+import ./view { Excerpt }
 
 // ## Words, and where they fit
 
@@ -91,47 +92,47 @@ pub spec fn glyph_at(
 
 // ## The whole display
 
-// How far through the source a layout has got.
+// How far through the excerpt a layout has got.
 pub spec data Progress { line: Int, offset: Int }
 
-pub spec fn has_text_left(page: Page, line: Int, offset: Int) -> Bool {
-  after_blanks(page.characters(line), offset) < page.characters(line).size
+pub spec fn has_text_left(excerpt: Excerpt, line: Int, offset: Int) -> Bool {
+  after_blanks(excerpt.characters(line), offset) < excerpt.characters(line).size
 }
 
 // Goes on to the next line once this one has only blanks left, but not to a line that's below
 // `row`.
-pub spec fn resumed(page: Page, line: Int, offset: Int, row: Int) -> Progress {
+pub spec fn resumed(excerpt: Excerpt, line: Int, offset: Int, row: Int) -> Progress {
   decreases row - line
 
   claim line <= result.line <= max(line, row)
   claim result.offset == if result.line == line { offset } else { 0 }
-  claim has_text_left(page, result.line, result.offset) or result.line >= row
+  claim has_text_left(excerpt, result.line, result.offset) or result.line >= row
 
-  if has_text_left(page, line, offset) or line >= row { return Progress { line, offset } }
-  resumed(page, line + 1, 0, row)
+  if has_text_left(excerpt, line, offset) or line >= row { return Progress { line, offset } }
+  resumed(excerpt, line + 1, 0, row)
 }
 
 // A row of the display begins where the one above it stopped, less any blanks.
-pub spec fn start_of(page: Page, failed: [List<Bool>], row: Int) -> Progress {
+pub spec fn start_of(excerpt: Excerpt, failed: [List<Bool>], row: Int) -> Progress {
   decreases row
 
   if row <= 0 { return Progress { line: 0, offset: 0 } }
-  above = start_of(page, failed, row - 1)
-  text = page.characters(above.line)
+  above = start_of(excerpt, failed, row - 1)
+  text = excerpt.characters(above.line)
   end = next_at(text, above.offset, failed, row - 1, cells_of(failed, row - 1).size)
-  resumed(page, above.line, after_blanks(text, end), row)
+  resumed(excerpt, above.line, after_blanks(text, end), row)
 }
 
-pub spec fn reflowed_at(page: Page, failed: [List<Bool>], row: Int, column: Int) -> Glyph {
+pub spec fn reflowed_at(excerpt: Excerpt, failed: [List<Bool>], row: Int, column: Int) -> Glyph {
   opaque
 
-  start = start_of(page, failed, row)
-  glyph_at(page.characters(start.line), start.offset, failed, row, column)
+  start = start_of(excerpt, failed, row)
+  glyph_at(excerpt.characters(start.line), start.offset, failed, row, column)
 }
 
 // Each cell has just the character that these rules give it.
-pub spec fn is_reflowed(layout: [List<Glyph>], page: Page, failed: [List<Bool>]) -> Bool {
+pub spec fn is_reflowed(layout: [List<Glyph>], excerpt: Excerpt, failed: [List<Bool>]) -> Bool {
   every row, glyphs in layout {
-    every column, glyph in glyphs { glyph == reflowed_at(page, failed, row, column) }
+    every column, glyph in glyphs { glyph == reflowed_at(excerpt, failed, row, column) }
   }
 }

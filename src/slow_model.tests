@@ -25,6 +25,7 @@ pub data Model {
   lines: List<Line>,
   cells: List<ModelCell>,
   is_reflowing: Bool = false,
+  view: (Size, Size) = (0, 0),  // a row and an offset
   down: List<KeyId> = [],
   struck: List<KeyId> = [],  // the keys that have gone down since all were last up
   typing: Chord = Chord {},
@@ -63,12 +64,14 @@ fn Model.place_for_word(self, at: Int, size: Int) -> Int {
 
 fn Model.reflow(edit self) {
   var at = 0
-  for row, line in copy @lines {
-    has_text_reached_row = at > row * width
-    if has_text_reached_row and not line.patterns.any(dots => dots != 0) { continue }
-    at = max(at.round_up(width), row * width)
+  for row in @view.0..height {
+    first = if row == @view.0 { @view.1 } else { 0 }
+    text = copy @lines[row].patterns[min(first, @lines[row].patterns.size)..]
+    own_row_start = (row - @view.0) * width
+    if at > own_row_start and not text.any(dots => dots != 0) { continue }
+    at = max(at.round_up(width), own_row_start)
     start = at
-    for offset, dots in line.patterns {
+    for offset, dots in text {
       if dots == 0 {
         row_end = max(at, start + 1).round_up(width)
         while at < min(row_end, @cells.size) and @cells[at].is_failed { at += 1 }
@@ -77,13 +80,13 @@ fn Model.reflow(edit self) {
       } else {
         while at < @cells.size and @cells[at].is_failed { at += 1 }
 
-        if offset == 0 or line.patterns[offset - 1] == 0 {
-          at = @place_for_word(at, line.patterns[offset..].find_or_end(0))
+        if offset == 0 or text[offset - 1] == 0 {
+          at = @place_for_word(at, text[offset..].find_or_end(0))
         }
       }
 
       if at == @cells.size { return }
-      @put(at, row, offset)
+      @put(at, row, first + offset)
       at += 1
     }
   }
@@ -96,10 +99,9 @@ fn Model.lay_out(edit self) {
   }
 
   if @is_reflowing { return @reflow() }
-  for row in 0..height {
-    for offset in 0..min(@lines[row].patterns.size, width) {
-      @put(row * width + offset, row, offset)
-    }
+  for at in 0..@cells.size {
+    (row, offset) = (@view.0 + at / width, @view.1 + at % width)
+    if row < height and offset < @lines[row].patterns.size { @put(at, row, offset) }
   }
 }
 
@@ -161,6 +163,11 @@ pub fn Model.apply(edit self, command: Command) fails Refusal {
     :set_finger(spot, finger) => @cells[index_of(spot)].pressed = finger?.pressed_pins
     :set_failed(spot, is_failed) => @cells[index_of(spot)].is_failed = is_failed
     :set_reflowing(is_reflowing) => @is_reflowing = is_reflowing
+    :go_to(position) => {
+      if position.row >= height or position.offset > 4095 { fail Refusal.out_of_range }
+      if position.revision != @lines[position.row].revision { fail Refusal.superseded }
+      @view = (position.row, position.offset)
+    }
     :press(key) => @press(key)
     :release(key) => _ = @down.remove(@down.find(key) else fail Refusal.key_not_down)
     :release_all => @down.clear()
@@ -209,6 +216,19 @@ fn random_spot(edit rng: random.Rng) -> Spot {
   Spot { row: u8(rng.below(height + margin)), column: u8(rng.below(width + margin)) }
 }
 
+// Half are at the very start, or the text would seldom fill the display. A few are out of range, or
+// have another revision than their row's.
+fn Model.random_position(self, edit rng: random.Rng) -> Position {
+  (row, offset) = match rng.below(16) {
+    0..=7 => (0, 0)
+    8 => (rng.below(height + 1), 4095 + rng.below(2))
+    else => (rng.below(height), rng.below(2 * width))
+  }
+
+  revision = @lines.get(row)?.revision else 0
+  Position { row, offset, revision: if rng.below(8) == 0 { revision ^ 1 } else { revision } }
+}
+
 // Few patterns and rising revisions, so that texts overlap and only some updates come late. Most
 // lifts and releases pick something that's down, or every row would soon have a finger on it, and
 // few chords would end.
@@ -217,7 +237,7 @@ pub fn Model.random_command(self, edit rng: random.Rng, step: Int) -> Command {
   key: KeyId = if rng.below(2) == 0 { :cursor(spot) } else { :numbered(u8(rng.below(16))) }
   touched = List.filled_by(@cells.size, at => at).filter(at => @cells[at].pressed is not none)
   patterns: [u8; 6] = [0, 0, 0x01, 0x03, 0x1c, 0xff]
-  match rng.below(21) {
+  match rng.below(22) {
     0..=2 => {
       choices = if rng.below(4) == 0 { 1 } else { 6 }  // One row in four is all blanks.
       text = List.filled_by(rng.below(2 * width), _ => patterns[rng.below(choices)])
@@ -233,6 +253,7 @@ pub fn Model.random_command(self, edit rng: random.Rng, step: Int) -> Command {
     13..=15 => :release(rng.choice(@down) else key)
     16 => :release(key)
     17 => :release_all
+    18 => :go_to(@random_position(edit rng))
     else => :tick(u16(rng.below(8)))
   }
 }

@@ -2,21 +2,21 @@
 part of reflow_promises
 
 proof fn placed_when_next(
-  page: Page,
+  excerpt: Excerpt,
   failed: [List<Bool>],
   line: Size,
   offset: Size,
   row: Size,
   column: Size,
 ) {
-  spec start = rules.start_of(page, failed, row)
+  spec start = rules.start_of(excerpt, failed, row)
 
-  require page.character_at(line, offset).source is not none
-  require reflowed_at(page, failed, row, column) == page.character_at(line, offset)
+  require excerpt.character_at(line, offset).source is not none
+  require reflowed_at(excerpt, failed, row, column) == excerpt.character_at(line, offset)
 
   claim start.line == line
-  claim rules.next_at(page.characters(line), start.offset, failed, row, column) == offset
-  claim rules.takes(page.characters(line), offset, failed, row, column)
+  claim rules.next_at(excerpt.characters(line), start.offset, failed, row, column) == offset
+  claim rules.takes(excerpt.characters(line), offset, failed, row, column)
 }
 
 proof fn word_carries_on(
@@ -42,79 +42,81 @@ proof fn word_carries_on(
   }
 }
 
-proof fn never_passed(page: Page, failed: [List<Bool>], line: Size, offset: Size, row: Size) {
-  spec start = rules.start_of(page, failed, row)
+proof fn never_passed(excerpt: Excerpt, failed: [List<Bool>], line: Size, offset: Size, row: Size) {
+  spec start = rules.start_of(excerpt, failed, row)
 
-  require is_hidden(page, failed, line, offset), row <= failed.size
+  require is_hidden(excerpt, failed, line, offset), row <= failed.size
   decreases row
 
   claim start.line < line or (start.line == line and start.offset <= offset)
 
   if row > 0 {
-    never_passed(page, failed, line, offset, row - 1)
-    start_has_text(page, failed, row - 1)
-    above = rules.start_of(page, failed, row - 1)
-    text = page.characters(above.line)
+    never_passed(excerpt, failed, line, offset, row - 1)
+    start_has_text(excerpt, failed, row - 1)
+    above = rules.start_of(excerpt, failed, row - 1)
+    text = excerpt.characters(above.line)
     end = rules.next_at(text, above.offset, failed, row - 1, failed[row - 1].size)
     if above.line == line {
-      never_passed_in_row(page, failed, line, offset, row - 1, failed[row - 1].size)
+      never_passed_in_row(excerpt, failed, line, offset, row - 1, failed[row - 1].size)
     }
 
-    only_used_lines_are_left(page, above.line, rules.after_blanks(text, end), row, line, offset)
+    only_used_lines_are_left(excerpt, above.line, rules.after_blanks(text, end), row, line, offset)
   }
 }
 
 proof fn never_passed_in_row(
-  page: Page,
+  excerpt: Excerpt,
   failed: [List<Bool>],
   line: Size,
   offset: Size,
   row: Size,
   column: Int,
 ) {
-  spec start = rules.start_of(page, failed, row)
+  spec start = rules.start_of(excerpt, failed, row)
 
-  require is_hidden(page, failed, line, offset), row < failed.size, 0 <= column <= failed[row].size
+  require is_hidden(excerpt, failed, line, offset),
+    row < failed.size,
+    0 <= column <= failed[row].size
   require start.line == line, start.offset <= offset
   decreases column
 
-  claim rules.next_at(page.characters(line), start.offset, failed, row, column) <= offset
+  claim rules.next_at(excerpt.characters(line), start.offset, failed, row, column) <= offset
 
   if column > 0 {
-    never_passed_in_row(page, failed, line, offset, row, column - 1)
+    never_passed_in_row(excerpt, failed, line, offset, row, column - 1)
   }
 }
 
 proof fn only_used_lines_are_left(
-  page: Page,
+  excerpt: Excerpt,
   from_line: Int,
   from_offset: Int,
   row: Size,
   line: Size,
   offset: Size,
 ) {
-  spec start = rules.resumed(page, from_line, from_offset, row)
+  spec start = rules.resumed(excerpt, from_line, from_offset, row)
 
-  require page.character_at(line, offset).dots != 0
+  require excerpt.character_at(line, offset).dots != 0
   require from_line < line or (from_line == line and 0 <= from_offset <= offset)
   decreases line - from_line
 
   claim start.line < line or (start.line == line and start.offset <= offset)
 
   if from_line < line {
-    only_used_lines_are_left(page, from_line + 1, 0, row, line, offset)
+    only_used_lines_are_left(excerpt, from_line + 1, 0, row, line, offset)
   }
 }
 
-proof fn start_has_text(page: Page, failed: [List<Bool>], row: Size) {
-  spec start = rules.start_of(page, failed, row)
+proof fn start_has_text(excerpt: Excerpt, failed: [List<Bool>], row: Size) {
+  spec start = rules.start_of(excerpt, failed, row)
 
   decreases row
 
-  claim 0 <= start.offset <= page.characters(start.line).size and start.line <= row
-  claim rules.has_text_left(page, start.line, start.offset) or start.line >= row
+  claim 0 <= start.offset <= excerpt.characters(start.line).size and start.line <= row
+  claim rules.has_text_left(excerpt, start.line, start.offset) or start.line >= row
 
-  if row > 0 { start_has_text(page, failed, row - 1) }
+  if row > 0 { start_has_text(excerpt, failed, row - 1) }
 }
 
 proof fn waits_until_taken(
@@ -143,29 +145,30 @@ proof fn fills_from_the_left(text: [Glyph], failed: [List<Bool>], row: Size, col
   if column > 0 { fills_from_the_left(text, failed, row, column - 1) }
 }
 
-proof fn starts_own_line(page: Page, failed: [List<Bool>], row: Size) {
-  require every line in 0..row { all_work(failed, line, 0, page.characters(line).size) }
+proof fn starts_own_line(excerpt: Excerpt, failed: [List<Bool>], row: Size) {
+  require every line in 0..row { all_work(failed, line, 0, excerpt.characters(line).size) }
   decreases row
 
-  claim rules.start_of(page, failed, row) == rules.Progress { line: row, offset: 0 }
+  claim rules.start_of(excerpt, failed, row) == rules.Progress { line: row, offset: 0 }
 
   if row > 0 {
-    starts_own_line(page, failed, row - 1)
-    fills_from_the_left(page.characters(row - 1), failed, row - 1, failed[row - 1].size)
+    starts_own_line(excerpt, failed, row - 1)
+    fills_from_the_left(excerpt.characters(row - 1), failed, row - 1, failed[row - 1].size)
   }
 }
 
 // ## Blanks at the ends of lines
 
-proof fn padding_keeps_words(page: Page, padded: Page, line: Int, at: Int) {
-  spec text = page.characters(line)
+proof fn padding_keeps_words(excerpt: Excerpt, padded: Excerpt, line: Int, at: Int) {
+  spec text = excerpt.characters(line)
   spec longer = padded.characters(line)
 
-  require is_padded(page, padded), at >= 0
+  require is_padded(excerpt, padded), at >= 0
 
   claim text.size <= longer.size
   claim if at < text.size { rules.word_size(longer, at) == rules.word_size(text, at) }
-  claim rules.has_text_left(padded, line, at) == rules.has_text_left(page, line, min(at, text.size))
+  claim rules.has_text_left(padded, line, at)
+    == rules.has_text_left(excerpt, line, min(at, text.size))
   claim min(rules.after_blanks(longer, at), text.size)
     == rules.after_blanks(text, min(at, text.size))
 
@@ -175,19 +178,19 @@ proof fn padding_keeps_words(page: Page, padded: Page, line: Int, at: Int) {
 }
 
 proof fn padding_keeps_next(
-  page: Page,
-  padded: Page,
+  excerpt: Excerpt,
+  padded: Excerpt,
   line: Int,
   start: Int,
   failed: [List<Bool>],
   row: Int,
   column: Int,
 ) {
-  spec text = page.characters(line)
+  spec text = excerpt.characters(line)
   spec longer = padded.characters(line)
   spec next = rules.next_at(longer, start, failed, row, column)
 
-  require is_padded(page, padded), 0 <= start <= text.size, column >= 0
+  require is_padded(excerpt, padded), 0 <= start <= text.size, column >= 0
   decreases column
 
   claim rules.next_at(text, start, failed, row, column) == min(next, text.size)
@@ -196,37 +199,37 @@ proof fn padding_keeps_next(
   }
 
   if column > 0 {
-    padding_keeps_next(page, padded, line, start, failed, row, column - 1)
+    padding_keeps_next(excerpt, padded, line, start, failed, row, column - 1)
   }
 
-  padding_keeps_words(page, padded, line, next)
+  padding_keeps_words(excerpt, padded, line, next)
 }
 
-proof fn padding_keeps_resumed(page: Page, padded: Page, line: Int, row: Int) {
-  require is_padded(page, padded)
+proof fn padding_keeps_resumed(excerpt: Excerpt, padded: Excerpt, line: Int, row: Int) {
+  require is_padded(excerpt, padded)
   decreases row - line
 
-  claim rules.resumed(padded, line, 0, row) == rules.resumed(page, line, 0, row)
+  claim rules.resumed(padded, line, 0, row) == rules.resumed(excerpt, line, 0, row)
 
-  padding_keeps_words(page, padded, line, 0)
-  if line < row { padding_keeps_resumed(page, padded, line + 1, row) }
+  padding_keeps_words(excerpt, padded, line, 0)
+  if line < row { padding_keeps_resumed(excerpt, padded, line + 1, row) }
 }
 
-proof fn padding_keeps_start(page: Page, padded: Page, failed: [List<Bool>], row: Size) {
-  require is_padded(page, padded)
+proof fn padding_keeps_start(excerpt: Excerpt, padded: Excerpt, failed: [List<Bool>], row: Size) {
+  require is_padded(excerpt, padded)
   decreases row
 
-  claim rules.start_of(padded, failed, row) == rules.start_of(page, failed, row)
+  claim rules.start_of(padded, failed, row) == rules.start_of(excerpt, failed, row)
 
   if row > 0 {
-    above = rules.start_of(page, failed, row - 1)
+    above = rules.start_of(excerpt, failed, row - 1)
     longer = padded.characters(above.line)
     width = rules.cells_of(failed, row - 1).size
     end = rules.next_at(longer, above.offset, failed, row - 1, width)
-    padding_keeps_start(page, padded, failed, row - 1)
-    start_has_text(page, failed, row - 1)
-    padding_keeps_next(page, padded, above.line, above.offset, failed, row - 1, width)
-    padding_keeps_words(page, padded, above.line, end)
-    padding_keeps_resumed(page, padded, above.line + 1, row)
+    padding_keeps_start(excerpt, padded, failed, row - 1)
+    start_has_text(excerpt, failed, row - 1)
+    padding_keeps_next(excerpt, padded, above.line, above.offset, failed, row - 1, width)
+    padding_keeps_words(excerpt, padded, above.line, end)
+    padding_keeps_resumed(excerpt, padded, above.line + 1, row)
   }
 }

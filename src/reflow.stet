@@ -51,10 +51,11 @@ pub fn lay_out(excerpt: Excerpt, failed: [List<Bool>], columns: ColumnCount) -> 
     prove excerpt.is_blank(row) == not rules.has_text_left(excerpt, row, 0)
     if layout.size > row and excerpt.is_blank(row) { continue }
 
-    text = excerpt.glyphs(row)
+    text = excerpt.patterns(row)
     var next: Size = 0
     while next < text.size or layout.size <= row {
-      invariant placed_text(layout) == source_text(excerpt, row) + without_blanks(text[..next])
+      invariant placed_text(layout)
+        == source_text(excerpt, row) + without_blanks(excerpt.characters(row)[..next])
       invariant next == text.size or layout.size <= row or rules.has_text_left(excerpt, row, next)
       invariant rules.is_reflowed(layout, excerpt, failed)
       invariant rules.start_of(excerpt, failed, layout.size)
@@ -65,53 +66,83 @@ pub fn lay_out(excerpt: Excerpt, failed: [List<Bool>], columns: ColumnCount) -> 
         return layout
       }
 
-      layout.push(fill_row(text, edit next, failed, layout.size))
+      layout.push(fill_row(excerpt, row, edit next, failed, layout.size))
     }
   }
 
   layout
 }
 
-// Fills one row with the text from `next` on, and moves `next` to where the row below starts.
-fn fill_row(text: [Glyph], edit next: Size, failed: [List<Bool>], row: Size) -> List<Glyph> {
-  require next <= text.size, row < failed.size
+// Fills one row with the line from `next` on, and moves `next` to where the row below starts.
+fn fill_row(
+  excerpt: Excerpt,
+  line: Size,
+  edit next: Size,
+  failed: [List<Bool>],
+  row: Size,
+) -> List<Glyph> {
+  spec characters = excerpt.characters(line)
 
-  claim result.size == failed[row].size and old next <= next <= text.size
+  require next <= excerpt.patterns(line).size, row < failed.size
+
+  claim result.size == failed[row].size and old next <= next <= characters.size
   claim every column, glyph in result {
-    glyph == Glyph {} or (not failed[row][column] and text.has(glyph))
+    glyph == Glyph {} or (not failed[row][column] and excerpt.page.agrees_with(glyph))
   }
 
-  claim without_blanks(text[..next]) == without_blanks(text[..old next]) + without_blanks(result)
+  claim without_blanks(characters[..next])
+    == without_blanks(characters[..old next]) + without_blanks(result)
 
   claim every column, glyph in result {
-    glyph == rules.glyph_at(text, old next, failed, row, column)
+    glyph == rules.glyph_at(excerpt, line, old next, failed, row, column)
   }
 
-  claim next == rules.after_blanks(text, rules.next_at(text, old next, failed, row, result.size))
+  claim next == rules.after_blanks(
+    excerpt.dots(line),
+    rules.next_at(excerpt.dots(line), old next, failed, row, result.size),
+  )
 
+  text = excerpt.patterns(line)
   cells = failed[row]
   room_after = longest_run(failed[row_after(row, failed.size)], 0)
   var glyphs = List<Glyph>()
-  for column, is_failed in cells {
+  for column in 0..cells.size {
     invariant glyphs.size == column and old next <= next <= text.size
-    invariant without_blanks(text[..next])
-      == without_blanks(text[..old next]) + without_blanks(glyphs)
+    invariant without_blanks(characters[..next])
+      == without_blanks(characters[..old next]) + without_blanks(glyphs)
     invariant next == rules.next_at(text, old next, failed, row, column)
 
-    if is_failed
-        or next == text.size
-        or waits_for_room(word_size_at(text, next), cells, column, room_after) {
-      glyphs.push(Glyph {})
-    } else {
-      glyphs.push(text[next])
+    if takes_next(text, next, cells, column, room_after) {
+      glyphs.push(excerpt.glyph(line, next))
       next += 1
+    } else {
+      glyphs.push(Glyph {})
     }
   }
 
   // The end of the row already separates two words.
-  while next < text.size and text[next].is_blank() { next += 1 }
+  next = skip_blanks(text, next)
 
   glyphs
+}
+
+// Whether the cell at `column` is given the pattern at `next`. `room_after` is the longest run of
+// working cells on the next row.
+fn takes_next(text: [u8], next: Size, failed: [Bool], column: Size, room_after: Int) -> Bool {
+  not failed[column]
+    and next < text.size
+    and not waits_for_room(word_size_at(text, next), failed, column, room_after)
+}
+
+fn skip_blanks(text: [u8], at: Size) -> Size {
+  require at <= text.size
+
+  claim result == rules.after_blanks(text, at)
+
+  var end = at
+  while end < text.size and text[end] == 0 { end += 1 }
+
+  end
 }
 
 // The row after the bottom one is the top row of the next screenful.
@@ -120,13 +151,13 @@ fn row_after(row: Size, rows: Size) -> Size {
 }
 
 // The size of the word that starts at `at`, or 0 if none does.
-fn word_size_at(text: [Glyph], at: Size) -> Size {
+fn word_size_at(text: [u8], at: Size) -> Size {
   require at < text.size
 
   claim result == rules.word_size(text, at)
 
-  if at > 0 and not text[at - 1].is_blank() { return 0 }
-  text[at..].find_where(glyph => glyph.is_blank()) else (text.size - at)
+  if at > 0 and text[at - 1] != 0 { return 0 }
+  text[at..].find_or_end(0)
 }
 
 // Whether a word should pass over the cell at `column`, to stay whole further on. It looks no

@@ -87,7 +87,7 @@ pub proof fn word_that_fits_is_whole(
   }
 
   start = rules.start_of(excerpt, failed, row)
-  text = excerpt.characters(line)
+  text = excerpt.dots(line)
   placed_when_next(excerpt, failed, line, offset, row, column)
   prove rules.word_end(text, offset) == offset + size
   prove rules.word_size(text, offset) == size
@@ -148,11 +148,11 @@ pub proof fn hidden_only_when_rows_run_out(
   }) or has_more_room_after(failed, row)
 
   start = rules.start_of(excerpt, failed, row)
-  text = excerpt.characters(start.line)
+  text = excerpt.dots(start.line)
   size = rules.word_size(text, start.offset)
   never_passed(excerpt, failed, line, offset, row)
   start_has_text(excerpt, failed, row)
-  prove excerpt.characters(line)[offset].dots != 0
+  prove excerpt.dots(line)[offset] != 0
   prove not is_row_of_blanks(excerpt, start.line)
 
   // Some cell takes the row's first character, or else that starts a word which only fits later.
@@ -180,7 +180,7 @@ pub proof fn text_that_fits_stays_put(
   claim reflowed_at(excerpt, failed, row, column) == excerpt.character_at(row, column)
 
   starts_own_line(excerpt, failed, row)
-  fills_from_the_left(excerpt.characters(row), failed, row, column)
+  fills_from_the_left(excerpt.dots(row), failed, row, column)
 }
 
 // A row of blanks is never laid out on a row other than its own.

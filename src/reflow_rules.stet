@@ -7,34 +7,34 @@ import ./view { Excerpt }
 // ## Words, and where they fit
 
 // Where the characters from `at` on reach a blank, or the end of the text.
-pub spec fn word_end(text: [Glyph], at: Int) -> Int {
+pub spec fn word_end(text: [u8], at: Int) -> Int {
   decreases text.size - at
 
   claim if 0 <= at <= text.size {
     at <= result <= text.size
-      and (result == text.size or text[result].dots == 0)
-      and every inside in at..result { text[inside].dots != 0 }
+      and (result == text.size or text[result] == 0)
+      and every inside in at..result { text[inside] != 0 }
   }
 
-  if text.get(at) is some(glyph) and glyph.dots != 0 { word_end(text, at + 1) } else { at }
+  if text.get(at) is some(dots) and dots != 0 { word_end(text, at + 1) } else { at }
 }
 
 // The size of the word that starts at `at`, or 0 if none does.
-pub spec fn word_size(text: [Glyph], at: Int) -> Int {
-  if text.get(at - 1) is some(before) and before.dots != 0 { 0 } else { word_end(text, at) - at }
+pub spec fn word_size(text: [u8], at: Int) -> Int {
+  if text.get(at - 1) is some(before) and before != 0 { 0 } else { word_end(text, at) - at }
 }
 
-pub spec fn after_blanks(text: [Glyph], at: Int) -> Int {
+pub spec fn after_blanks(text: [u8], at: Int) -> Int {
   decreases text.size - at
 
   claim result >= at
   claim if 0 <= at <= text.size {
     result <= text.size
-      and (result == text.size or text[result].dots != 0)
-      and every inside in at..result { text[inside].dots == 0 }
+      and (result == text.size or text[result] != 0)
+      and every inside in at..result { text[inside] == 0 }
   }
 
-  if text.get(at) is some(glyph) and glyph.dots == 0 { after_blanks(text, at + 1) } else { at }
+  if text.get(at) is some(dots) and dots == 0 { after_blanks(text, at + 1) } else { at }
 }
 
 // A row that's off the display has no cells.
@@ -60,7 +60,7 @@ pub spec fn fits_ahead(failed: [List<Bool>], row: Int, column: Int, size: Int) -
 // ## One row
 
 // A working cell takes the next character, unless that starts a word which only fits further on.
-pub spec fn takes(text: [Glyph], next: Int, failed: [List<Bool>], row: Int, column: Int) -> Bool {
+pub spec fn takes(text: [u8], next: Int, failed: [List<Bool>], row: Int, column: Int) -> Bool {
   cells = cells_of(failed, row)
   size = word_size(text, next)
   0 <= next < text.size
@@ -69,7 +69,7 @@ pub spec fn takes(text: [Glyph], next: Int, failed: [List<Bool>], row: Int, colu
 }
 
 // Which character is next at this column, in a row that begins with the one at `start`.
-pub spec fn next_at(text: [Glyph], start: Int, failed: [List<Bool>], row: Int, column: Int) -> Int {
+pub spec fn next_at(text: [u8], start: Int, failed: [List<Bool>], row: Int, column: Int) -> Int {
   decreases column
 
   claim result >= start
@@ -80,14 +80,16 @@ pub spec fn next_at(text: [Glyph], start: Int, failed: [List<Bool>], row: Int, c
 }
 
 pub spec fn glyph_at(
-  text: [Glyph],
+  excerpt: Excerpt,
+  line: Int,
   start: Int,
   failed: [List<Bool>],
   row: Int,
   column: Int,
 ) -> Glyph {
+  text = excerpt.dots(line)
   next = next_at(text, start, failed, row, column)
-  if takes(text, next, failed, row, column) { text[next] } else { Glyph {} }
+  if takes(text, next, failed, row, column) { excerpt.character_at(line, next) } else { Glyph {} }
 }
 
 // ## The whole display
@@ -96,7 +98,7 @@ pub spec fn glyph_at(
 pub spec data Progress { line: Int, offset: Int }
 
 pub spec fn has_text_left(excerpt: Excerpt, line: Int, offset: Int) -> Bool {
-  after_blanks(excerpt.characters(line), offset) < excerpt.characters(line).size
+  after_blanks(excerpt.dots(line), offset) < excerpt.dots(line).size
 }
 
 // Goes on to the next line once this one has only blanks left, but not to a line that's below
@@ -118,7 +120,7 @@ pub spec fn start_of(excerpt: Excerpt, failed: [List<Bool>], row: Int) -> Progre
 
   if row <= 0 { return Progress { line: 0, offset: 0 } }
   above = start_of(excerpt, failed, row - 1)
-  text = excerpt.characters(above.line)
+  text = excerpt.dots(above.line)
   end = next_at(text, above.offset, failed, row - 1, cells_of(failed, row - 1).size)
   resumed(excerpt, above.line, after_blanks(text, end), row)
 }
@@ -127,7 +129,7 @@ pub spec fn reflowed_at(excerpt: Excerpt, failed: [List<Bool>], row: Int, column
   opaque
 
   start = start_of(excerpt, failed, row)
-  glyph_at(excerpt.characters(start.line), start.offset, failed, row, column)
+  glyph_at(excerpt, start.line, start.offset, failed, row, column)
 }
 
 // Each cell has just the character that these rules give it.

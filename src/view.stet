@@ -32,9 +32,10 @@ pub spec fn Excerpt.characters(self, line: Int) -> [Glyph] {
   range_list(0, @line_size(line)).map(offset => @character_at(line, offset))
 }
 
+pub spec fn Excerpt.dots(self, line: Int) -> [u8] { @characters(line).map(glyph => glyph.dots) }
+
 pub fn Excerpt.patterns(self, line: Size) -> [u8] {
-  claim result.size == @line_size(line)
-  claim every offset, dots in result { dots == @character_at(line, offset).dots }
+  claim result == @dots(line)
 
   whole = @page.lines.get(@view.row + line) else return []
   whole.patterns[min(@margin(line), whole.patterns.size)..]
@@ -42,12 +43,8 @@ pub fn Excerpt.patterns(self, line: Size) -> [u8] {
 
 pub fn Excerpt.is_blank(self, line: Size) -> Bool { @patterns(line).all(dots => dots == 0) }
 
-pub fn Excerpt.glyphs(self, line: Size) -> List<Glyph> {
-  claim result == @characters(line)
-  claim every glyph in result { @page.agrees_with(glyph) }
+pub fn Excerpt.glyph(self, line: Size, offset: Size) -> Glyph {
+  claim result == @character_at(line, offset), @page.agrees_with(result)
 
-  List.filled_by(
-    @patterns(line).size,
-    offset => @page.glyph(@view.row + line, @margin(line) + offset),
-  )
+  @page.glyph(@view.row + line, @margin(line) + offset)
 }

@@ -15,12 +15,12 @@ proof fn placed_when_next(
   require reflowed_at(excerpt, failed, row, column) == excerpt.character_at(line, offset)
 
   claim start.line == line
-  claim rules.next_at(excerpt.characters(line), start.offset, failed, row, column) == offset
-  claim rules.takes(excerpt.characters(line), offset, failed, row, column)
+  claim rules.next_at(excerpt.dots(line), start.offset, failed, row, column) == offset
+  claim rules.takes(excerpt.dots(line), offset, failed, row, column)
 }
 
 proof fn word_carries_on(
-  text: [Glyph],
+  text: [u8],
   start: Int,
   failed: [List<Bool>],
   row: Size,
@@ -31,7 +31,7 @@ proof fn word_carries_on(
   require rules.next_at(text, start, failed, row, column) == offset
   require rules.takes(text, offset, failed, row, column)
   require count >= 0, all_work(failed, row, column, count + 1)
-  require offset + count < text.size, every at in offset..offset + count { text[at].dots != 0 }
+  require offset + count < text.size, every at in offset..offset + count { text[at] != 0 }
   decreases count
 
   claim rules.next_at(text, start, failed, row, column + count) == offset + count
@@ -54,7 +54,7 @@ proof fn never_passed(excerpt: Excerpt, failed: [List<Bool>], line: Size, offset
     never_passed(excerpt, failed, line, offset, row - 1)
     start_has_text(excerpt, failed, row - 1)
     above = rules.start_of(excerpt, failed, row - 1)
-    text = excerpt.characters(above.line)
+    text = excerpt.dots(above.line)
     end = rules.next_at(text, above.offset, failed, row - 1, failed[row - 1].size)
     if above.line == line {
       never_passed_in_row(excerpt, failed, line, offset, row - 1, failed[row - 1].size)
@@ -80,7 +80,7 @@ proof fn never_passed_in_row(
   require start.line == line, start.offset <= offset
   decreases column
 
-  claim rules.next_at(excerpt.characters(line), start.offset, failed, row, column) <= offset
+  claim rules.next_at(excerpt.dots(line), start.offset, failed, row, column) <= offset
 
   if column > 0 {
     never_passed_in_row(excerpt, failed, line, offset, row, column - 1)
@@ -113,19 +113,13 @@ proof fn start_has_text(excerpt: Excerpt, failed: [List<Bool>], row: Size) {
 
   decreases row
 
-  claim 0 <= start.offset <= excerpt.characters(start.line).size and start.line <= row
+  claim 0 <= start.offset <= excerpt.dots(start.line).size and start.line <= row
   claim rules.has_text_left(excerpt, start.line, start.offset) or start.line >= row
 
   if row > 0 { start_has_text(excerpt, failed, row - 1) }
 }
 
-proof fn waits_until_taken(
-  text: [Glyph],
-  start: Int,
-  failed: [List<Bool>],
-  row: Size,
-  column: Int,
-) {
+proof fn waits_until_taken(text: [u8], start: Int, failed: [List<Bool>], row: Size, column: Int) {
   require column >= 0,
     every earlier in 0..column { not rules.takes(text, start, failed, row, earlier) }
   decreases column
@@ -135,7 +129,7 @@ proof fn waits_until_taken(
   if column > 0 { waits_until_taken(text, start, failed, row, column - 1) }
 }
 
-proof fn fills_from_the_left(text: [Glyph], failed: [List<Bool>], row: Size, column: Int) {
+proof fn fills_from_the_left(text: [u8], failed: [List<Bool>], row: Size, column: Int) {
   require column >= 0, all_work(failed, row, 0, text.size)
   decreases column
 
@@ -146,22 +140,22 @@ proof fn fills_from_the_left(text: [Glyph], failed: [List<Bool>], row: Size, col
 }
 
 proof fn starts_own_line(excerpt: Excerpt, failed: [List<Bool>], row: Size) {
-  require every line in 0..row { all_work(failed, line, 0, excerpt.characters(line).size) }
+  require every line in 0..row { all_work(failed, line, 0, excerpt.dots(line).size) }
   decreases row
 
   claim rules.start_of(excerpt, failed, row) == rules.Progress { line: row, offset: 0 }
 
   if row > 0 {
     starts_own_line(excerpt, failed, row - 1)
-    fills_from_the_left(excerpt.characters(row - 1), failed, row - 1, failed[row - 1].size)
+    fills_from_the_left(excerpt.dots(row - 1), failed, row - 1, failed[row - 1].size)
   }
 }
 
 // ## Blanks at the ends of lines
 
 proof fn padding_keeps_words(excerpt: Excerpt, padded: Excerpt, line: Int, at: Int) {
-  spec text = excerpt.characters(line)
-  spec longer = padded.characters(line)
+  spec text = excerpt.dots(line)
+  spec longer = padded.dots(line)
 
   require is_padded(excerpt, padded), at >= 0
 
@@ -172,8 +166,8 @@ proof fn padding_keeps_words(excerpt: Excerpt, padded: Excerpt, line: Int, at: I
   claim min(rules.after_blanks(longer, at), text.size)
     == rules.after_blanks(text, min(at, text.size))
 
-  prove every offset, glyph in longer {
-    glyph.dots == if offset < text.size { text[offset].dots } else { 0 }
+  prove every offset, dots in longer {
+    dots == if offset < text.size { text[offset] } else { 0 }
   }
 }
 
@@ -186,8 +180,8 @@ proof fn padding_keeps_next(
   row: Int,
   column: Int,
 ) {
-  spec text = excerpt.characters(line)
-  spec longer = padded.characters(line)
+  spec text = excerpt.dots(line)
+  spec longer = padded.dots(line)
   spec next = rules.next_at(longer, start, failed, row, column)
 
   require is_padded(excerpt, padded), 0 <= start <= text.size, column >= 0
@@ -223,7 +217,7 @@ proof fn padding_keeps_start(excerpt: Excerpt, padded: Excerpt, failed: [List<Bo
 
   if row > 0 {
     above = rules.start_of(excerpt, failed, row - 1)
-    longer = padded.characters(above.line)
+    longer = padded.dots(above.line)
     width = rules.cells_of(failed, row - 1).size
     end = rules.next_at(longer, above.offset, failed, row - 1, width)
     padding_keeps_start(excerpt, padded, failed, row - 1)

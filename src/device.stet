@@ -232,6 +232,7 @@ pub fn answer(query: Query) -> Reply {
     :info => :info(device.display.rows.size, device.display.columns, device.power)
     :pins => :pins(device.display.pins())
     :status => :status(device.status())
+    :view => :view(device.display.view, device.display.view_ahead())
   })
 }
 

@@ -2,13 +2,18 @@
 import random
 import ./page { Line }
 import ./slow_model { Model, height, pins_per_tick, spot_of, width }
+import ./view { View }
+
+fn pair_of(view: View) -> (Size, Size) { (view.row, view.offset) }
 
 fn refusal_from(attempt: fn() fails Refusal) -> Refusal? {
   attempt() catch refusal { return refusal }
   none
 }
 
-test "the pins, the counts, every cursor key and the chords agree with the model" (seed: u64) {
+test "the pins, the counts, the view, every cursor key and the chords agree with the model" (
+  seed: u64,
+) {
   var rng = random.new(seed), model = Model(), place: Size = 0
   var device = Device { display: Display(height, width), power: pins_per_tick, pace: :manual }
   for step in 0..180 {
@@ -16,6 +21,8 @@ test "the pins, the counts, every cursor key and the chords agree with the model
     expect refusal_from(() => device.apply(command)) == refusal_from(() => model.apply(command))
     expect device.display.pins() == model.cells.map(cell => cell.pins)
     expect device.status() == model.status()
+    expect pair_of(device.display.view) == model.view
+    expect device.display.view_ahead().map(pair_of) == model.view_ahead()
     for at in 0..model.cells.size {
       expect device.display.cursor_request(spot_of(at)) == model.cursor_request(at)
     }
@@ -25,7 +32,9 @@ test "the pins, the counts, every cursor key and the chords agree with the model
   }
 }
 
-test "adding blanks to the ends of rows moves no character, and hides none" (seed: u64) {
+test "adding blanks to the ends of rows moves no character, hides none, and pans alike" (
+  seed: u64,
+) {
   var rng = random.new(seed), model = Model()
   var plain = Device { display: Display(height, width), power: pins_per_tick, pace: :manual }
   var padded = copy plain
@@ -42,6 +51,8 @@ test "adding blanks to the ends of rows moves no character, and hides none" (see
     expect refusal_from(() => padded.apply(padded_command))
       == refusal_from(() => plain.apply(command))
     expect padded.display.pins() == plain.display.pins() and padded.status() == plain.status()
+    expect padded.display.view == plain.display.view
+    expect padded.display.view_ahead() == plain.display.view_ahead()
     for at, row in plain.display.rows {
       for column, cell in row.cells {
         target = padded.display.rows[at].cells[column].target

@@ -3,6 +3,7 @@ import ./cell { Cell, Condition, Finger, stood_still }
 import ./geometry { ColumnCount, RowCount, Spot, max_cells }
 import ./layout
 import ./page { Glyph, Line, Page, Position }
+import ./pan
 import ./reflow
 import ./reflow_rules { is_reflowed, reflowed_at }
 import ./refusal { Refusal }
@@ -161,6 +162,15 @@ fn aim(edit rows: List<Row>, page: Page, view: View, columns: ColumnCount, is_re
 }
 
 // ## The view
+
+// Where panning forward would go, or none if it would be refused.
+pub fn Display.view_ahead(self) -> View? {
+  if @is_reflowing {
+    pan.reflowed_forward(@page, @view, failed_cells(@rows))
+  } else {
+    pan.fixed_forward(@page, @view, @columns)
+  }
+}
 
 // A position only means something in the revision of the row that it was taken from.
 pub fn Display.go_to(edit self, position: Position) fails Refusal {

@@ -53,6 +53,21 @@ fn go_to(row: u8, offset: u16, revision: u32) -> List<u8> {
 
 fn hidden_characters() -> u32? { send("script", frame('S', [])).be32(7) }
 
+const no_view: (Size, Size) = (255, 0)
+
+fn view_frame(present: (Size, Size), ahead: (Size, Size)) -> List<u8> {
+  frame('v', concat([
+    [u8(present.0)],
+    u16(present.1).be_bytes(),
+    [u8(ahead.0)],
+    u16(ahead.1).be_bytes(),
+  ]))
+}
+
+fn expect_view(present: (Size, Size), ahead: (Size, Size)) {
+  expect send("script", frame('V', [])) == view_frame(present, ahead)
+}
+
 // Sends commands that all have to succeed.
 fn script(commands: [List<u8>]) {
   expect send("script", commands.join([])) == done.repeat(commands.size)
@@ -100,6 +115,7 @@ test "a frame that's malformed or too large closes the connection" {
       frame('?', []),
       frame('W', [0, 0]),
       frame('P', [0]),
+      frame('V', [0]),
       frame('D', [16]),
       frame('B', [0, 0, 2]),
       frame('G', [0, 0, 0, 0, 0, 0]),
@@ -713,6 +729,22 @@ test "a caller can put the view at a position, in just the revision that its row
   })
 }
 
+test "the display reports its view, and where panning forward would go" {
+  with_four_rows(() => {
+    expect_view((0, 0), no_view)
+    script([write(1, 1, braille("a".repeat(4096))), go_to(1, 4000, 1)])
+    expect_view((1, 4000), (1, 4008))
+    script([reflow(true)])
+    expect_view((1, 4000), (1, 4032))
+    script([go_to(1, 4087, 1)])
+    expect_view((1, 4087), no_view)
+    script([reflow(false)])
+    expect_view((1, 4087), (1, 4095))
+    script([go_to(1, 4088, 1)])
+    expect_view((1, 4088), no_view)
+  })
+}
+
 // ## Against the slow model
 
 fn key_bytes(key: KeyId) -> List<u8> {
@@ -785,8 +817,9 @@ test "every byte that the server sends agrees with the model" (seed: u64) {
         }
 
         expected += frame('p', model.cells.map(cell => cell.pins)) + status_frame(model.status())
-        expect send("a", concat([command_frame(command), frame('P', []), frame('S', [])]))
-          == expected
+        expected += view_frame(model.view, model.view_ahead() else no_view)
+        queries = concat([frame('P', []), frame('S', []), frame('V', [])])
+        expect send("a", command_frame(command) + queries) == expected
       }
     },
   )

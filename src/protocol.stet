@@ -8,6 +8,7 @@ import ./journal { Notice }
 import ./keyboard { Chord, KeyId, KeyNumber }
 import ./page { Line, Patterns, Position }
 import ./refusal { Refusal }
+import ./view { View }
 
 pub const header_size = 3
 
@@ -27,7 +28,7 @@ pub type Command =
   | release(KeyId)
   | release_all
 
-pub type Query = info | pins | status
+pub type Query = info | pins | status | view
 
 pub type Reply =
   | done
@@ -35,6 +36,7 @@ pub type Reply =
   | info(rows: Int, columns: Int, power: u16)
   | pins(List<u8>)
   | status(Status)
+  | view(present: View, ahead: View?)
   | listening(first_number: Size)
 
 pub data Status {
@@ -83,6 +85,7 @@ fn read_request(kind: u8, edit fields: Cursor) -> Request {
     'I' => :query(:info)
     'P' => :query(:pins)
     'S' => :query(:status)
+    'V' => :query(:view)
     'E' => :listen(if fields.is_at_end() { none } else { fields.be64() })
     else => :command(read_command(kind, edit fields))
   }
@@ -139,9 +142,15 @@ pub fn encode(reply: Reply) -> List<u8> {
     :info(rows, columns, power) => framed('i', concat([[u8(rows), u8(columns)], power.be_bytes()]))
     :pins(pins) => framed('p', pins)
     :status(status) => framed('s', status_payload(status))
+    :view(present, ahead) => framed('v', view_bytes(present) + view_bytes(ahead else no_view))
     :listening(first_number) => framed('e', u64(first_number).be_bytes())
   }
 }
+
+// What's sent when there's nowhere to pan.
+const no_view = View { row: 255, offset: 0 }
+
+fn view_bytes(view: View) -> List<u8> { concat([[u8(view.row)], u16(view.offset).be_bytes()]) }
 
 // The revisions come after eight bytes of counts.
 spec fn spells_revisions(payload: [u8], revisions: [u32]) -> Bool {

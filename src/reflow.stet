@@ -128,13 +128,13 @@ fn fill_row(
 
 // Whether the cell at `column` is given the pattern at `next`. `room_after` is the longest run of
 // working cells on the next row.
-fn takes_next(text: [u8], next: Size, failed: [Bool], column: Size, room_after: Int) -> Bool {
+pub fn takes_next(text: [u8], next: Size, failed: [Bool], column: Size, room_after: Int) -> Bool {
   not failed[column]
     and next < text.size
     and not waits_for_room(word_size_at(text, next), failed, column, room_after)
 }
 
-fn skip_blanks(text: [u8], at: Size) -> Size {
+pub fn skip_blanks(text: [u8], at: Size) -> Size {
   require at <= text.size
 
   claim result == rules.after_blanks(text, at)
@@ -146,7 +146,7 @@ fn skip_blanks(text: [u8], at: Size) -> Size {
 }
 
 // The row after the bottom one is the top row of the next screenful.
-fn row_after(row: Size, rows: Size) -> Size {
+pub fn row_after(row: Size, rows: Size) -> Size {
   if row + 1 < rows { row + 1 } else { 0 }
 }
 
@@ -174,7 +174,7 @@ fn waits_for_room(word_size: Size, failed: [Bool], column: Size, room_after: Int
 }
 
 // The most working cells that are side by side, from `first` on.
-fn longest_run(failed: [Bool], first: Size) -> Int {
+pub fn longest_run(failed: [Bool], first: Size) -> Int {
   require first <= failed.size
 
   claim every size: Size {

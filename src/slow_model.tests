@@ -105,6 +105,25 @@ fn Model.lay_out(edit self) {
   }
 }
 
+// Looks through the source from the view on, and through the cells as they were last laid out.
+pub fn Model.view_ahead(self) -> (Size, Size)? {
+  if @is_reflowing and @cells.all(cell => cell.is_failed) { return none }
+  for row, line in @lines {
+    for offset, dots in line.patterns {
+      if dots == 0 or (row, offset) < @view { continue }
+      source = Position { row, offset, revision: line.revision }
+      if not @is_reflowing {
+        if offset >= @view.1 + width { return (@view.0, @view.1 + width) }
+      } else if not @cells.any(cell => cell.wanted_source == source) {
+        row_has_cell = @cells.any(cell => cell.wanted_source?.row == row)
+        return (row, if row_has_cell { offset } else { 0 })
+      }
+    }
+  }
+
+  none
+}
+
 fn Model.move_one_pin(edit self) {
   var candidates = List<(Int, Int, u8)>()
   for at, cell in @cells {
@@ -240,7 +259,8 @@ pub fn Model.random_command(self, edit rng: random.Rng, step: Int) -> Command {
   match rng.below(22) {
     0..=2 => {
       choices = if rng.below(4) == 0 { 1 } else { 6 }  // One row in four is all blanks.
-      text = List.filled_by(rng.below(2 * width), _ => patterns[rng.below(choices)])
+      longest = if rng.below(4) == 0 { 8 * width } else { 2 * width }  // Some fill the display.
+      text = List.filled_by(rng.below(longest), _ => patterns[rng.below(choices)])
       :write(spot.row, Line { revision: u32(step + rng.below(50)), patterns: text })
     }
     3 => :set_finger(spot, Finger { pressed_pins: patterns[rng.below(6)] })

@@ -105,7 +105,7 @@ fn Device.apply(edit self, command: Command) fails Refusal {
     :release(key) => succeeds == keyboard.down.has(key)
     :set_finger(spot, _) | :set_failed(spot, _) => succeeds == @display.has_cell(spot)
     :release_all | :set_reflowing(_) => succeeds
-    :write(_, _) | :tick(_) | :go_to(_) => true
+    :write(_, _) | :tick(_) | :pan(_) | :go_to(_) => true
   }
 
   // Pins only move in a tick, and a caller can only ask for one when there's no timer.
@@ -149,6 +149,7 @@ fn Device.apply(edit self, command: Command) fails Refusal {
     :set_finger(spot, finger) => @display.set_finger(spot, finger)
     :set_failed(spot, is_failed) => @display.set_failed(spot, is_failed)
     :set_reflowing(is_reflowing) => @display.set_reflowing(is_reflowing)
+    :pan(direction) => @display.pan(direction)
     :go_to(position) => @display.go_to(position)
     :press(:numbered(number)) => @keyboard.press(number)
     :press(:cursor(spot)) => @keyboard.press_cursor(@display.cursor_request(spot))
@@ -232,7 +233,7 @@ pub fn answer(query: Query) -> Reply {
     :info => :info(device.display.rows.size, device.display.columns, device.power)
     :pins => :pins(device.display.pins())
     :status => :status(device.status())
-    :view => :view(device.display.view, device.display.view_ahead())
+    :view => :view(device.display.view, device.display.destination(:forward))
   })
 }
 

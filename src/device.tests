@@ -1,6 +1,7 @@
 // Compares the device with the slow model.
 import random
 import ./page { Line }
+import ./pan { Direction }
 import ./slow_model { Model, height, pins_per_tick, spot_of, width }
 import ./view { View }
 
@@ -22,7 +23,7 @@ test "the pins, the counts, the view, every cursor key and the chords agree with
     expect device.display.pins() == model.cells.map(cell => cell.pins)
     expect device.status() == model.status()
     expect pair_of(device.display.view) == model.view
-    expect device.display.view_ahead().map(pair_of) == model.view_ahead()
+    expect device.display.destination(:forward).map(pair_of) == model.view_ahead()
     for at in 0..model.cells.size {
       expect device.display.cursor_request(spot_of(at)) == model.cursor_request(at)
     }
@@ -52,7 +53,10 @@ test "adding blanks to the ends of rows moves no character, hides none, and pans
       == refusal_from(() => plain.apply(command))
     expect padded.display.pins() == plain.display.pins() and padded.status() == plain.status()
     expect padded.display.view == plain.display.view
-    expect padded.display.view_ahead() == plain.display.view_ahead()
+    for direction in Direction.all {
+      expect padded.display.destination(direction) == plain.display.destination(direction)
+    }
+
     for at, row in plain.display.rows {
       for column, cell in row.cells {
         target = padded.display.rows[at].cells[column].target

@@ -3,7 +3,7 @@ import ./cell { Cell, Condition, Finger, stood_still }
 import ./geometry { ColumnCount, RowCount, Spot, max_cells }
 import ./layout
 import ./page { Glyph, Line, Page, Position }
-import ./pan
+import ./pan { Direction }
 import ./reflow
 import ./reflow_rules { is_reflowed, reflowed_at }
 import ./refusal { Refusal }
@@ -163,13 +163,22 @@ fn aim(edit rows: List<Row>, page: Page, view: View, columns: ColumnCount, is_re
 
 // ## The view
 
-// Where panning forward would go, or none if it would be refused.
-pub fn Display.view_ahead(self) -> View? {
-  if @is_reflowing {
-    pan.reflowed_forward(@page, @view, failed_cells(@rows))
-  } else {
-    pan.fixed_forward(@page, @view, @columns)
+// Where panning would go, or none if it would be refused.
+pub fn Display.destination(self, direction: Direction) -> View? {
+  match direction {
+    :forward if @is_reflowing => pan.reflowed_forward(@page, @view, failed_cells(@rows))
+    :back if @is_reflowing => pan.reflowed_back(@page, @view, failed_cells(@rows))
+    :forward => pan.fixed_forward(@page, @view, @columns)
+    :back => pan.fixed_back(@view, @columns)
   }
+}
+
+pub fn Display.pan(edit self, direction: Direction) fails Refusal {
+  claim all_stood_still(old @rows, @rows)
+  claim fingers_of(@rows) == fingers_of(old @rows), failures_of(@rows) == failures_of(old @rows)
+
+  @view = @destination(direction) else fail Refusal.nowhere_to_pan
+  aim(edit @rows, @page, @view, @columns, @is_reflowing)
 }
 
 // A position only means something in the revision of the row that it was taken from.

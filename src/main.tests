@@ -47,6 +47,10 @@ fn reflow(is_on: Bool) -> List<u8> {
   frame('R', [if is_on { 1 } else { 0 }])
 }
 
+fn forward() -> List<u8> { frame('N', [1]) }
+
+fn back() -> List<u8> { frame('N', [0]) }
+
 fn go_to(row: u8, offset: u16, revision: u32) -> List<u8> {
   frame('G', concat([[row], offset.be_bytes(), revision.be_bytes()]))
 }
@@ -97,6 +101,7 @@ const key_already_down = "x\0\x01\x05"
 const key_not_down = "x\0\x01\x06"
 const too_many_keys = "x\0\x01\x07"
 const shutting_down = "x\0\x01\x08"
+const nowhere_to_pan = "x\0\x01\x09"
 
 // ## Frames and connections
 
@@ -115,6 +120,9 @@ test "a frame that's malformed or too large closes the connection" {
       frame('?', []),
       frame('W', [0, 0]),
       frame('P', [0]),
+      frame('N', []),
+      frame('N', [2]),
+      frame('N', [1, 0]),
       frame('V', [0]),
       frame('D', [16]),
       frame('B', [0, 0, 2]),
@@ -651,22 +659,33 @@ test "a full chord refuses another cursor key, but not one that it already has" 
 
 // ## Rows of blanks
 
-fn with_four_rows(scenario: fn()) {
-  scenarios.run(main, settings: ["--port=8090", "--rows=4", "--columns=8", "--manual"], scenario)
+fn with_size(rows: Int, columns: Int, scenario: fn()) {
+  scenarios.run(
+    main,
+    settings: ["--port=8090", "--rows={rows}", "--columns={columns}", "--manual"],
+    scenario,
+  )
 }
 
-// The braille for a blank, and for the letters from a to o.
+fn with_four_rows(scenario: fn()) { with_size(4, 8, scenario) }
+
+// The braille for a blank, and for the letters from a to z.
 fn braille(text: Str) -> List<u8> {
-  patterns: [u8; 16] = [0, 1, 3, 9, 25, 17, 11, 27, 19, 10, 26, 5, 7, 13, 29, 21]
+  patterns: [u8; 27] = [
+    0, 1, 3, 9, 25, 17, 11, 27, 19, 10, 26, 5, 7, 13, 29, 21, 15, 31, 23, 14, 30, 37, 39, 58, 45,
+    61, 53,
+  ]
   text.bytes.map(letter => if letter == ' ' { 0 } else { patterns[letter - 'a' + 1] })
 }
 
-// Ticks until no pin waits, and then checks what the four rows show.
+// Ticks until no pin waits, and then checks what the rows show.
 fn expect_shown(rows: [Str], hidden: u32) {
   script([tick(100)])
   status = send("script", frame('S', []))
   expect status.be16(3) == 0 and status.be32(7) == hidden
-  expect send("script", frame('P', [])) == frame('p', rows.flat_map(row => braille(row.pad_end(8))))
+  columns = send("script", frame('I', []))[4]
+  expect send("script", frame('P', []))
+    == frame('p', rows.flat_map(row => braille(row.pad_end(columns))))
 }
 
 test "a row of blanks gives way to wrapped text, and comes back when its row is free" {
@@ -745,6 +764,167 @@ test "the display reports its view, and where panning forward would go" {
   })
 }
 
+// ## Panning
+
+fn with_six_words(scenario: fn()) {
+  with_size(2, 8, () => {
+    script([reflow(true), write(0, 1, braille("one two three four five six"))])
+    script([write(1, 1, braille("  ok end"))])
+    scenario()
+  })
+}
+
+test "panning forward shows whole words, and keeps a row's indent" {
+  with_six_words(() => {
+    expect_shown(["one two", "three"], hidden: 16)
+    expect_view((0, 0), (0, 14))
+    expect send("a", back()) == nowhere_to_pan
+
+    script([forward()])
+    expect_shown(["four", "five six"], hidden: 16)
+    expect_view((0, 14), (1, 0))
+    expect tap(1, 0) == (settled, source(0, 19, 1))
+
+    script([forward()])
+    expect_shown(["  ok end", ""], hidden: 22)
+    expect_view((1, 0), no_view)
+    expect tap(0, 2) == (settled, source(1, 2, 1))
+    expect send("a", forward()) == nowhere_to_pan
+  })
+}
+
+test "panning back goes to a view that panning forward from the start would reach" {
+  with_six_words(() => {
+    script([forward(), forward(), back()])
+    expect_view((0, 14), (1, 0))
+    script([back()])
+    expect_view((0, 0), (0, 14))
+
+    script([go_to(0, 10, 1)])
+    expect_shown(["ree four", "five six"], hidden: 13)
+    script([back()])
+    expect_view((0, 0), (0, 14))
+
+    script([go_to(0, 19, 1)])
+    expect_shown(["five six", "  ok end"], hidden: 15)
+    script([back()])
+    expect_view((0, 14), (1, 0))
+  })
+}
+
+test "refusals, failures, repairs and writes leave the view alone, even past its row's end" {
+  with_six_words(() => {
+    script([forward()])
+    expect send("a", go_to(0, 0, 0) + go_to(0, 0, 2)) == superseded.repeat(2)
+    expect send("a", go_to(2, 0, 9) + go_to(0, 4096, 1)) == out_of_range.repeat(2)
+
+    // The failed cell's pins are stuck at the u.
+    expect_shown(["four", "five six"], hidden: 16)
+    script([break_cell(0, 2)])
+    expect_shown(["  ufour", "five six"], hidden: 16)
+    expect_view((0, 14), (1, 0))
+
+    script([repair_cell(0, 2), write(0, 2, braille("hi"))])
+    expect_shown(["", "  ok end"], hidden: 2)
+    expect_view((0, 14), no_view)
+    expect tap(0, 0) == (settled, nowhere)
+    expect tap(1, 2) == (settled, source(1, 2, 1))
+
+    script([back()])
+    expect_view((0, 0), no_view)
+    expect_shown(["hi", "  ok end"], hidden: 0)
+  })
+}
+
+test "with reflowing off, panning moves all rows by the display's width" {
+  with_size(2, 4, () => {
+    script([write(0, 1, braille("ab")), write(1, 1, braille("cdefghijk       ")), forward()])
+    expect_view((0, 4), (0, 8))
+    expect_shown(["", "ghij"], hidden: 7)
+    expect tap(1, 1) == (settled, source(1, 5, 1))
+
+    script([forward()])
+    expect_view((0, 8), no_view)
+    expect_shown(["", "k"], hidden: 10)
+    expect send("a", forward()) == nowhere_to_pan
+
+    script([go_to(1, 2, 1)])
+    expect_shown(["efgh", ""], hidden: 7)
+    script([reflow(true)])
+    expect_shown(["efgh", "ijk"], hidden: 4)
+
+    script([reflow(false), back()])
+    expect_view((1, 0), (1, 4))
+    script([back()])
+    expect_view((0, 0), (0, 4))
+    expect send("a", back()) == nowhere_to_pan
+  })
+}
+
+test "panning goes around failed cells, and only back to the start once all have failed" {
+  with_size(1, 4, () => {
+    script([reflow(true), break_cell(0, 1), write(0, 1, braille("abcde fg"))])
+    expect_shown(["a bc"], hidden: 4)
+    script([forward()])
+    expect_view((0, 3), (0, 6))
+    expect_shown(["  de"], hidden: 5)
+    script([forward()])
+    expect_view((0, 6), no_view)
+    expect_shown(["  fg"], hidden: 5)
+
+    script([back(), break_cell(0, 0), break_cell(0, 2), break_cell(0, 3)])
+    expect_view((0, 3), no_view)
+    expect send("a", forward()) == nowhere_to_pan
+    script([back()])
+    expect_view((0, 0), no_view)
+  })
+}
+
+test "forward goes to a row's start only if not even its indent has a cell" {
+  with_size(3, 4, () => {
+    script([reflow(true), write(0, 1, braille("aaaa bbbb")), write(1, 1, braille("  ccc"))])
+    expect_view((0, 0), (1, 2))
+    script(List.filled_by(4, column => break_cell(2, u8(column))))
+    expect_view((0, 0), (1, 0))
+  })
+}
+
+test "after a pan, the pins follow under the usual rules for power and fingers" {
+  settings: List<Str> = ["--port=8090", "--rows=1", "--columns=2", "--power=1", "--manual"]
+  scenarios.run(main, settings: settings, () => {
+    script([reflow(true), write(0, 1, braille("aa cc")), tick(2), finger(0, 0, 0xff), forward()])
+    expect send("a", frame('P', [])) == frame('p', braille("aa"))
+    expect send("a", frame('S', []))[3..7] == [0, 1, 0, 1]
+    expect tap(0, 1) == (changing, source(0, 1, 1))
+
+    script([tick(1)])
+    expect send("a", frame('P', [])) == frame('p', braille("ac"))
+    expect tap(0, 1) == (settled, source(0, 4, 1))
+    expect tap(0, 0) == (changing, source(0, 0, 1))
+
+    script([lift(0, 0), tick(1)])
+    expect send("a", frame('P', [])) == frame('p', braille("cc"))
+    expect tap(0, 0) == (settled, source(0, 3, 1))
+  })
+}
+
+test "callers that pan at once each move the shared view by one screenful" {
+  with_six_words(() => {
+    replies = simulate(only: [], () => tasks.map_index(3, i => send("client-{i}", forward())))
+    expect replies.count(reply => reply == done) == 2 and replies.has(copy nowhere_to_pan.bytes)
+    expect_view((1, 0), no_view)
+  })
+}
+
+test "during a shutdown, the view is reported but can't be moved" {
+  with_six_words(() => {
+    script([forward()])
+    requests = concat([forward(), back(), go_to(0, 0, 1), frame('V', [])])
+    (replies, _) = tasks.all(() => frames_until_closed("script", requests), send_sigterm)
+    expect replies.join([]) == concat([shutting_down.repeat(3), view_frame((0, 14), (1, 0))])
+  })
+}
+
 // ## Against the slow model
 
 fn key_bytes(key: KeyId) -> List<u8> {
@@ -763,6 +943,8 @@ fn command_frame(command: Command) -> List<u8> {
     :set_failed(spot, true) => break_cell(spot.row, spot.column)
     :set_failed(spot, false) => repair_cell(spot.row, spot.column)
     :set_reflowing(is_on) => reflow(is_on)
+    :pan(:forward) => forward()
+    :pan(:back) => back()
     :go_to(position) => go_to(u8(position.row), u16(position.offset), position.revision)
     :press(key) => press(key_bytes(key))
     :release(key) => release(key_bytes(key))

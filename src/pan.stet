@@ -2,7 +2,9 @@
 import ./geometry { ColumnCount }
 import ./page { Page }
 import ./reflow { longest_run, row_after, skip_blanks, takes_next }
-import ./view { Excerpt, View }
+import ./view { Excerpt, View, home }
+
+pub type Direction = forward | back
 
 // ## With reflowing off
 
@@ -14,11 +16,30 @@ pub fn fixed_forward(page: Page, view: View, columns: ColumnCount) -> View? {
   if has_more { View { ..view, offset: edge } } else { none }
 }
 
+pub fn fixed_back(view: View, columns: ColumnCount) -> View? {
+  if view == home { return none }
+  if view.offset == 0 { home } else { View { ..view, offset: max(view.offset - columns, 0) } }
+}
+
 // ## With reflowing on
 
 // `failed` says whether each cell has failed, by row and then by column.
 pub fn reflowed_forward(page: Page, view: View, failed: [List<Bool>]) -> View? {
   next_screenful(Excerpt { page, view }, failed, longest_runs(failed))
+}
+
+// Where a screenful begins depends on all the text before it, so this pans forward from the start.
+// With one working cell, that's a screenful for each character.
+pub fn reflowed_back(page: Page, view: View, failed: [List<Bool>]) -> View? {
+  if view == home { return none }
+
+  runs = longest_runs(failed)
+  var last = home
+  while next_screenful(Excerpt { page, view: last }, failed, runs) is some(next) and next < view {
+    last = next
+  }
+
+  last
 }
 
 fn longest_runs(failed: [List<Bool>]) -> List<Int> { failed.map(cells => longest_run(cells, 0)) }

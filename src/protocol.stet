@@ -7,6 +7,7 @@ import ./geometry { Spot, max_cells }
 import ./journal { Notice }
 import ./keyboard { Chord, KeyId, KeyNumber }
 import ./page { Line, Patterns, Position }
+import ./pan { Direction }
 import ./refusal { Refusal }
 import ./view { View }
 
@@ -23,6 +24,7 @@ pub type Command =
   | set_finger(Spot, Finger?)
   | set_failed(Spot, is_failed: Bool)
   | set_reflowing(Bool)
+  | pan(Direction)
   | go_to(Position)
   | press(KeyId)
   | release(KeyId)
@@ -95,6 +97,7 @@ fn read_command(kind: u8, edit fields: Cursor) -> Command {
   match kind {
     'W' => :write(fields.u8(), read_line(edit fields))
     'R' => :set_reflowing(read_flag(edit fields))
+    'N' => :pan(if read_flag(edit fields) { :forward } else { :back })
     'G' => :go_to(Position { row: fields.u8(), offset: fields.be16(), revision: fields.be32() })
     'D' => :press(read_key(edit fields))
     'U' => :release(read_key(edit fields))

@@ -8,4 +8,5 @@ pub table Refusal  | code: u8 {
   key_not_down     | 6
   too_many_keys    | 7
   shutting_down    | 8
+  nowhere_to_pan   | 9
 }

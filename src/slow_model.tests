@@ -124,6 +124,23 @@ pub fn Model.view_ahead(self) -> (Size, Size)? {
   none
 }
 
+fn Model.view_behind(self) -> (Size, Size)? {
+  if @view == (0, 0) { return none }
+  if not @is_reflowing {
+    return if @view.1 == 0 { (0, 0) } else { (@view.0, max(@view.1 - width, 0)) }
+  }
+
+  var reader = copy self, reached = List<(Size, Size)>()
+  reader.view = (0, 0)
+  loop {
+    reached.push(reader.view)
+    reader.lay_out()
+    reader.view = reader.view_ahead() else break
+  }
+
+  reached.filter(view => view < @view).last()
+}
+
 fn Model.move_one_pin(edit self) {
   var candidates = List<(Int, Int, u8)>()
   for at, cell in @cells {
@@ -182,6 +199,8 @@ pub fn Model.apply(edit self, command: Command) fails Refusal {
     :set_finger(spot, finger) => @cells[index_of(spot)].pressed = finger?.pressed_pins
     :set_failed(spot, is_failed) => @cells[index_of(spot)].is_failed = is_failed
     :set_reflowing(is_reflowing) => @is_reflowing = is_reflowing
+    :pan(:forward) => @view = @view_ahead() else fail Refusal.nowhere_to_pan
+    :pan(:back) => @view = @view_behind() else fail Refusal.nowhere_to_pan
     :go_to(position) => {
       if position.row >= height or position.offset > 4095 { fail Refusal.out_of_range }
       if position.revision != @lines[position.row].revision { fail Refusal.superseded }
@@ -256,7 +275,7 @@ pub fn Model.random_command(self, edit rng: random.Rng, step: Int) -> Command {
   key: KeyId = if rng.below(2) == 0 { :cursor(spot) } else { :numbered(u8(rng.below(16))) }
   touched = List.filled_by(@cells.size, at => at).filter(at => @cells[at].pressed is not none)
   patterns: [u8; 6] = [0, 0, 0x01, 0x03, 0x1c, 0xff]
-  match rng.below(22) {
+  match rng.below(25) {
     0..=2 => {
       choices = if rng.below(4) == 0 { 1 } else { 6 }  // One row in four is all blanks.
       longest = if rng.below(4) == 0 { 8 * width } else { 2 * width }  // Some fill the display.
@@ -274,6 +293,8 @@ pub fn Model.random_command(self, edit rng: random.Rng, step: Int) -> Command {
     16 => :release(key)
     17 => :release_all
     18 => :go_to(@random_position(edit rng))
+    19 | 20 => :pan(:forward)
+    21 => :pan(:back)
     else => :tick(u16(rng.below(8)))
   }
 }

@@ -1,6 +1,7 @@
 // Compares the device with the slow model.
 import random
-import ./page { Line }
+import ./geometry { Spot }
+import ./page { Line, Position }
 import ./pan { Direction }
 import ./slow_model { Model, height, pins_per_tick, spot_of, width }
 import ./view { View }
@@ -63,5 +64,74 @@ test "adding blanks to the ends of rows moves no character, hides none, and pans
         expect target == cell.target or (cell.target.source is none and target.is_blank())
       }
     }
+  }
+}
+
+// Reflowed text on a display of any small size, on which anything from none to all but one of the
+// cells have failed. The view is anywhere.
+fn random_display(edit rng: random.Rng) -> Display {
+  (rows, columns) = (1 + rng.below(4), 1 + rng.below(6))
+  var display = Display(rows, columns)
+  display.set_reflowing(true)
+  (damage, spared) = (rng.below(5), rng.below(rows * columns))
+  for at in 0..rows * columns {
+    spot = Spot { row: u8(at / columns), column: u8(at % columns) }
+    display.set_failed(spot, at != spared and rng.below(4) < damage)
+  }
+
+  for row in 0..rows {
+    density = rng.below(5)
+    patterns = List.filled_by(rng.below(20), _ => if rng.below(4) < density { u8(1) } else { 0 })
+    display.write(row, Line { revision: 1, patterns })
+  }
+
+  display.go_to(Position {
+    row: rng.below(rows),
+    offset: rng.below(2) * rng.below(22),
+    revision: 1,
+  })
+
+  display
+}
+
+fn characters_of(display: Display) -> List<View> {
+  var characters = List<View>()
+  for row, line in display.page.lines {
+    for offset, dots in line.patterns {
+      if dots != 0 { characters.push(View { row, offset }) }
+    }
+  }
+
+  characters
+}
+
+fn characters_with_cells(display: Display) -> List<View> {
+  display.rows
+    .flat_map(row => row.cells.filter(cell => not cell.is_failed and not cell.target.is_blank()))
+    .filter_map(cell => cell.target.source.map(at => View { row: at.row, offset: at.offset }))
+}
+
+test "panning to the end gives each character a cell once, and panning back skips none" (
+  seed: u64,
+) {
+  var rng = random.new(seed)
+  for _ in 0..20 {
+    var display = random_display(edit rng)
+    var returning = copy display
+    start = display.view
+    var seen = characters_with_cells(display)
+    while refusal_from(() => display.pan(:forward)) is none {
+      seen += characters_with_cells(display)
+    }
+
+    expect seen == characters_of(display).filter(at => at >= start)
+
+    seen.clear()
+    while refusal_from(() => returning.pan(:back)) is none {
+      seen += characters_with_cells(returning)
+    }
+
+    expect returning.view == View { row: 0, offset: 0 }
+    expect characters_of(display).all(at => at >= start or seen.has(at))
   }
 }

@@ -120,6 +120,23 @@ fn check_largest_rows_of_blanks(port: net.Port) {
   if client.ask(frame('S', [])).be32(7) != 0 { panic("nothing can be hidden") }
 }
 
+// With one working cell, each character is a screenful, and panning back from the end has to follow
+// all 131,072 of them. Laying each one out in full would stall every client for many seconds.
+fn check_longest_pan(port: net.Port) {
+  var client = Client(port)
+  client.script(List.filled_by(4095, at => frame('B', [u8(at / 128), u8(at % 128), 1])))
+  client.script(List.filled_by(32, row => write(row, 4000, List.filled(4096, u8(1)))))
+  client.script([frame('G', concat([[31, 0x0f, 0xff], u32(4000).be_bytes()]))])
+  if client.ask(frame('N', [1])) != frame('x', [9]) { panic("there's nothing after the end") }
+
+  start = Clock.monotonic()
+  client.script([frame('N', [0])])
+  if Clock.monotonic() - start > 3s { panic("panning back took too long") }
+  if client.ask(frame('V', [])) != frame('v', [31, 0x0f, 0xfe, 31, 0x0f, 0xff]) {
+    panic("panning back has to go to the character before")
+  }
+}
+
 fn main() {
   program = Env.get("PROGRAM") else panic("PROGRAM isn't set")
   port = settings.port("PORT") else panic("PORT isn't set")
@@ -140,6 +157,7 @@ fn main() {
   check_largest_chord_and_full_journal(port)
   check_long_script_lets_others_in(port)
   check_largest_rows_of_blanks(port)
+  check_longest_pan(port)
 
   // On Windows, :term is a kill.
   stopped = exec.stop(server, :term, 10s)

@@ -144,6 +144,23 @@ fn Device.apply(edit self, command: Command) fails Refusal {
   claim @display.is_reflowing
     == if command is :set_reflowing(is_on) { is_on } else { old @display.is_reflowing }
 
+  // Only panning and going to a position move the view, and each goes just where it should.
+  spec view = old @display.view
+  claim match command {
+    :pan(direction) => match (old @display).destination_by_rules(direction) {
+      some(destination) => succeeds and @display.view == destination
+      none => fails and @display.view == view
+    }
+    :go_to(position) => if position.row < lines.size
+        and position.offset <= 4095
+        and position.revision == lines[position.row].revision {
+      succeeds and @display.view.row == position.row and @display.view.offset == position.offset
+    } else {
+      fails and @display.view == view
+    }
+    else => @display.view == view
+  }
+
   match command {
     :write(row, line) => @display.write(row, line)
     :set_finger(spot, finger) => @display.set_finger(spot, finger)
@@ -192,6 +209,7 @@ spec fn is_refresh(before: Display, after: Display, power: Int) -> Bool {
 fn Device.tick(edit self, count: u16) {
   claim is_refresh(old @display, @display, count * @power)
   claim @display.page == old @display.page, @display.is_reflowing == old @display.is_reflowing
+  claim @display.view == old @display.view
   claim identical(self, Device { ..old self, display: @display })
 
   _ = @display.refresh(Int(count) * @power)
@@ -215,7 +233,8 @@ fn tick_once() {
     // It spends the power of one tick, and changes nothing but the pins.
     claim is_refresh(old device.display, device.display, device.power)
     claim identical(device, Device { ..old device, display: device.display })
-    claim device.display.page == old device.display.page
+    claim device.display.page == old device.display.page,
+      device.display.view == old device.display.view
     claim device.display.is_reflowing == old device.display.is_reflowing
 
     device.tick(1)

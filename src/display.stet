@@ -4,6 +4,7 @@ import ./geometry { ColumnCount, RowCount, Spot, max_cells }
 import ./layout
 import ./page { Glyph, Line, Page, Position }
 import ./pan { Direction }
+import ./pan_rules
 import ./reflow
 import ./reflow_rules { is_reflowed, reflowed_at }
 import ./refusal { Refusal }
@@ -19,6 +20,7 @@ pub type Display {
 }
   claim @rows.size == @page.lines.size
   claim every row in @rows { row.cells.size == @columns }
+  claim @view.row < @rows.size and @view.offset < max_cells
 
   // No cell is ever aimed at a superseded update.
   claim every row in @rows {
@@ -163,8 +165,19 @@ fn aim(edit rows: List<Row>, page: Page, view: View, columns: ColumnCount, is_re
 
 // ## The view
 
+pub spec fn Display.destination_by_rules(self, direction: Direction) -> View? {
+  match direction {
+    :forward if @is_reflowing => pan_rules.forward(@page, @view, failures_of(@rows))
+    :back if @is_reflowing => pan_rules.back(@page, @view, failures_of(@rows))
+    :forward => pan_rules.fixed_forward(@page, @view, @columns)
+    :back => pan_rules.fixed_back(@view, @columns)
+  }
+}
+
 // Where panning would go, or none if it would be refused.
 pub fn Display.destination(self, direction: Direction) -> View? {
+  claim result == @destination_by_rules(direction)
+
   match direction {
     :forward if @is_reflowing => pan.reflowed_forward(@page, @view, failed_cells(@rows))
     :back if @is_reflowing => pan.reflowed_back(@page, @view, failed_cells(@rows))
@@ -174,6 +187,8 @@ pub fn Display.destination(self, direction: Direction) -> View? {
 }
 
 pub fn Display.pan(edit self, direction: Direction) fails Refusal {
+  spec destination = (old self).destination_by_rules(direction)
+  claim succeeds == (destination is not none), @view == (destination else old @view)
   claim all_stood_still(old @rows, @rows)
   claim fingers_of(@rows) == fingers_of(old @rows), failures_of(@rows) == failures_of(old @rows)
 

@@ -177,6 +177,7 @@ fn waits_for_room(word_size: Size, failed: [Bool], column: Size, room_after: Int
 pub fn longest_run(failed: [Bool], first: Size) -> Int {
   require first <= failed.size
 
+  claim result >= 0 and (result > 0) == failed[first..].has(false)
   claim every size: Size {
     if size > 0 { rules.fits_from(failed, first, size) == (size <= result) }
   }

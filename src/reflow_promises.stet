@@ -38,7 +38,7 @@ spec fn has_more_room_after(failed: [List<Bool>], row: Int) -> Bool {
 }
 
 // There's a character at this position, other than a blank, and no cell has it.
-spec fn is_hidden(excerpt: Excerpt, failed: [List<Bool>], line: Int, offset: Int) -> Bool {
+pub spec fn is_hidden(excerpt: Excerpt, failed: [List<Bool>], line: Int, offset: Int) -> Bool {
   excerpt.character_at(line, offset).dots != 0 and every row, cells in failed {
     every column in 0..cells.size {
       reflowed_at(excerpt, failed, row, column) != excerpt.character_at(line, offset)
@@ -52,7 +52,7 @@ spec fn is_row_of_blanks(excerpt: Excerpt, line: Int) -> Bool {
 
 // The second page is the first, with any number of blanks added to the end of each line. Their
 // revisions may differ.
-spec fn is_padded_page(page: Page, padded: Page) -> Bool {
+pub spec fn is_padded_page(page: Page, padded: Page) -> Bool {
   padded.lines.size == page.lines.size and every at, line in page.lines {
     line.patterns.size <= padded.lines[at].patterns.size
       and every offset, dots in padded.lines[at].patterns {
@@ -61,7 +61,7 @@ spec fn is_padded_page(page: Page, padded: Page) -> Bool {
   }
 }
 
-spec fn is_padded(excerpt: Excerpt, padded: Excerpt) -> Bool {
+pub spec fn is_padded(excerpt: Excerpt, padded: Excerpt) -> Bool {
   padded.view == excerpt.view and is_padded_page(excerpt.page, padded.page)
 }
 

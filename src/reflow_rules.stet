@@ -118,11 +118,19 @@ pub spec fn resumed(excerpt: Excerpt, line: Int, offset: Int, row: Int) -> Progr
 pub spec fn start_of(excerpt: Excerpt, failed: [List<Bool>], row: Int) -> Progress {
   decreases row
 
+  claim result.line >= 0 and result.offset >= 0
+
   if row <= 0 { return Progress { line: 0, offset: 0 } }
   above = start_of(excerpt, failed, row - 1)
   text = excerpt.dots(above.line)
   end = next_at(text, above.offset, failed, row - 1, cells_of(failed, row - 1).size)
   resumed(excerpt, above.line, after_blanks(text, end), row)
+}
+
+// How far a row of the display gets through the line that it starts in.
+pub spec fn end_of(excerpt: Excerpt, failed: [List<Bool>], row: Int) -> Int {
+  start = start_of(excerpt, failed, row)
+  next_at(excerpt.dots(start.line), start.offset, failed, row, cells_of(failed, row).size)
 }
 
 pub spec fn reflowed_at(excerpt: Excerpt, failed: [List<Bool>], row: Int, column: Int) -> Glyph {

@@ -42,7 +42,13 @@ proof fn word_carries_on(
   }
 }
 
-proof fn never_passed(excerpt: Excerpt, failed: [List<Bool>], line: Size, offset: Size, row: Size) {
+pub proof fn never_passed(
+  excerpt: Excerpt,
+  failed: [List<Bool>],
+  line: Size,
+  offset: Size,
+  row: Size,
+) {
   spec start = rules.start_of(excerpt, failed, row)
 
   require is_hidden(excerpt, failed, line, offset), row <= failed.size
@@ -108,7 +114,7 @@ proof fn only_used_lines_are_left(
   }
 }
 
-proof fn start_has_text(excerpt: Excerpt, failed: [List<Bool>], row: Size) {
+pub proof fn start_has_text(excerpt: Excerpt, failed: [List<Bool>], row: Size) {
   spec start = rules.start_of(excerpt, failed, row)
 
   decreases row
@@ -119,7 +125,13 @@ proof fn start_has_text(excerpt: Excerpt, failed: [List<Bool>], row: Size) {
   if row > 0 { start_has_text(excerpt, failed, row - 1) }
 }
 
-proof fn waits_until_taken(text: [u8], start: Int, failed: [List<Bool>], row: Size, column: Int) {
+pub proof fn waits_until_taken(
+  text: [u8],
+  start: Int,
+  failed: [List<Bool>],
+  row: Size,
+  column: Int,
+) {
   require column >= 0,
     every earlier in 0..column { not rules.takes(text, start, failed, row, earlier) }
   decreases column
@@ -153,7 +165,7 @@ proof fn starts_own_line(excerpt: Excerpt, failed: [List<Bool>], row: Size) {
 
 // ## Blanks at the ends of lines
 
-proof fn padding_keeps_words(excerpt: Excerpt, padded: Excerpt, line: Int, at: Int) {
+pub proof fn padding_keeps_words(excerpt: Excerpt, padded: Excerpt, line: Int, at: Int) {
   spec text = excerpt.dots(line)
   spec longer = padded.dots(line)
 
@@ -171,7 +183,7 @@ proof fn padding_keeps_words(excerpt: Excerpt, padded: Excerpt, line: Int, at: I
   }
 }
 
-proof fn padding_keeps_next(
+pub proof fn padding_keeps_next(
   excerpt: Excerpt,
   padded: Excerpt,
   line: Int,
@@ -209,7 +221,12 @@ proof fn padding_keeps_resumed(excerpt: Excerpt, padded: Excerpt, line: Int, row
   if line < row { padding_keeps_resumed(excerpt, padded, line + 1, row) }
 }
 
-proof fn padding_keeps_start(excerpt: Excerpt, padded: Excerpt, failed: [List<Bool>], row: Size) {
+pub proof fn padding_keeps_start(
+  excerpt: Excerpt,
+  padded: Excerpt,
+  failed: [List<Bool>],
+  row: Size,
+) {
   require is_padded(excerpt, padded)
   decreases row
 

@@ -1,6 +1,6 @@
 # Braille Display Stand-In
 
-A simulated multiline braille display to test software against. Callers send it rows of dot patterns over TCP, and script a reader's fingers and keys. It moves a few pins on each tick, retries those that a finger holds down, can reflow words around failed cells, and reports its real pins, chords and cursor requests.
+A simulated multiline braille display to test software against. Callers send it rows of dot patterns over TCP, and script a reader's fingers and keys. It moves a few pins on each tick, retries those that a finger holds down, can reflow words around failed cells, pans through text that doesn't fit, and reports its real pins, chords and cursor requests.
 
     stet build
     tmp/main --port 7000 --rows 2 --columns 12
@@ -15,9 +15,10 @@ Then, in another terminal, `python3 examples/demo.py 7000` breaks a cell and pri
 | `--tick` | 10ms | How long a tick takes |
 | `--manual` | | Tick only when a caller asks, so that tests repeat exactly |
 
-All connections share one display. Nothing is saved, so a restart gives a fresh one. There are two limits to plan for:
+All connections share one display. Nothing is saved, so a restart gives a fresh one. There are three limits to plan for:
 - Chord numbers start at 0 again after a restart, and a listener that comes back gets no notice of that.
 - The timer can run slow, and lost time isn't made up. For an exact count of ticks, use `--manual`.
+- With reflowing on, panning back measures the text from its start, while other callers and the timer wait. At the largest sizes that takes about a millisecond, or up to a fifth of a second if many cells have failed.
 
 ## The protocol
 A frame is a letter, a two-byte size and a payload of that size. Numbers are big-endian, and a field is one byte unless its size is in brackets. Rows, columns and offsets count from 0. In a pattern of dots or pins, bit 0 is dot 1 and bit 7 is dot 8, as in Unicode braille.
@@ -28,6 +29,8 @@ Each request gets one reply, in order. That's an empty `o` if the table gives no
 |-|-|-|
 | `W` | row, revision (4), up to 4,096 patterns | Replaces a row of the source, if the revision is higher than the row's, which starts at 0 |
 | `R` | 1 or 0 | Turns reflowing on or off. With it on, text that wraps may use a row that's empty or all blanks |
+| `N` | 1 or 0 | Pans forward or back |
+| `G` | source row, offset (2), revision (4) | Puts the view there, so a caller can follow its focus or a cursor request. The revision has to be exactly the row's |
 | `B` | row, column, 1 or 0 | Breaks or repairs a cell |
 | `F` | row, column, pins | Puts a finger on a cell, pressing on those pins. A light touch is 0 |
 | `L` | row, column | Lifts any finger from a cell |
@@ -37,6 +40,7 @@ Each request gets one reply, in order. That's an empty `o` if the table gives no
 | `I` | | Replies `i`: rows, columns, power (2) |
 | `P` | | Replies `p`: the pins that are really up, for each cell in reading order |
 | `S` | | Replies `s`: pins waiting for power (2), pins held down (2), characters with no working cell to show them (4), and each row's revision (4) |
+| `V` | | Replies `v`: the view's row and offset (2), then the row and offset (2) that panning forward would go to, or 255 and 0 if it would be refused |
 | `E` | nothing, or a chord's number (8) | Listens for chords from now on, or from that number. Replies `e`: the first number (8) |
 
 A refused request changes nothing, and gets an `x` with a code:
@@ -44,12 +48,18 @@ A refused request changes nothing, and gets an `x` with a code:
 | Code | Reason |
 |-|-|
 | 1 | The frame isn't one of those above. The connection is then closed |
-| 2 | There's no such row or cell, or the chord's number is in the future |
-| 3 | The row already has that revision, or a higher one |
+| 2 | There's no such row or cell, the offset is over 4,095, or the chord's number is in the future |
+| 3 | The row already has that revision, or a higher one. For `G`, it has any other revision |
 | 4 | `T` needs `--manual` |
 | 5, 6 | The key is already down, or isn't down |
 | 7 | The chord already has 128 cursor keys |
-| 8 | The server is shutting down, so it only answers `I`, `P`, `S` and `E` |
+| 8 | The server is shutting down, so it only answers `I`, `P`, `S`, `V` and `E` |
+| 9 | There's nowhere to pan |
+
+### The view
+The display shows the source from its view, which is a source row and offset that all connections share. It starts at (0, 0), and only `N` and `G` move it. With reflowing on, the text is laid out as though the source began there, and panning moves by a screenful. With it off, panning moves all rows sideways by the display's width.
+
+Cursor requests give positions in the whole source, and the count of characters with no cell includes those before the view.
 
 ### Chords and cursor requests
 A chord is every key that's pressed from when one goes down until all are up again. Chords are numbered from 0, and the last 10,000 are kept. To get each exactly once across a reconnection, listen from the number after the last that you saw. A listener is sent these between its replies:
@@ -66,31 +76,36 @@ NOTES.md has the finer rules.
 ## What's proved
 These hold for each request that the connection's loop passes to `respond`, and for each tick of the timer. The compiler checks that no other code calls `shared_state.change`, drives a pin, writes a row or records a chord.
 
-- **Cursor keys.** Under a settled or failed cell, the position is that of the character which the layout gives that cell in the newest text, if any. With reflowing off, that's the key's own row and column. A settled cell's pins are exactly that character's pattern. Under a changing cell, the position is that of the last character which the cell formed in full.
+- **Cursor keys.** Under a settled or failed cell, the position is that of the character which the layout gives that cell in the newest text, if any, wherever the view is. With reflowing off, that's the key's own row and column added to the view's. A settled cell's pins are exactly that character's pattern. Under a changing cell, the position is that of the last character which the cell formed in full.
 - **Nearest rows first.** Ticks only change a row if they leave no pin that could move in a row nearer a finger.
 - **Updates.** A row's text is replaced exactly when a write to it has a higher revision, and nothing else changes the text. No cell is ever aimed at superseded text, and pins only move toward where they're aimed.
 - **Power.** A tick moves as many pins as the power allows, or all that can move if that's fewer. `T` gets the power of its count of ticks, and is refused while there's a timer. No other request moves a pin.
 - **Fingers and failures.** They stay as callers last set them. A pin that a finger presses on never rises, and a failed cell's pins never move. Every other wrong pin can move.
-- **Layout.** With reflowing off, each cell is given the character at its own row and column. With it on, each is given just what src/reflow_rules.stet says, and:
+- **Layout.** With reflowing off, each cell is given the character at its own row and column added to the view's. With it on, each is given just what src/reflow_rules.stet says. Taking the source to begin at the view:
   - No text is given to a failed cell. Blanks aside, the characters are the source's, in order, and only the end of the text can be missing.
-  - A word is only split if it fits on neither the rest of its row nor the row below.
+  - A word is only split if it fits on neither the rest of its row nor the next row, which for the bottom row is the top row.
   - A source row carries on in the very next cell whenever there's room to reach a blank or its end. If each row fits where it was written, nothing moves.
-  - A character is only hidden once the rows have run out. Each row from its own down then holds part of its source row or an earlier one that isn't all blanks, or has no working cell, or has less room for a word than the row below it.
+  - A character is only hidden once the rows have run out. Each row from its own down then holds part of its source row or an earlier one that isn't all blanks, or has no working cell, or has less room for a word than the next row.
   - A row of blanks is never laid out on a row other than its own.
   - Adding blanks to the end of any row, even an empty one, never changes which cell any other character is given, or which are hidden.
+- **Panning.** Only `N` and `G` move the view. `G` puts it at the position given, and `N` where src/pan_rules.stet says. Adding blanks to the end of any row never changes where that is. With reflowing on and a working cell, and not counting blanks as characters:
+  - Forward always moves on. A screenful has just the characters from its view up to where forward goes, or all the rest if forward is refused. So while nothing else changes, panning to the end shows each character from the view onward in exactly one screenful, in order.
+  - Forward goes to a character, or to the start of that character's row if nothing in the row has a cell.
+  - Back goes to an earlier view, whose screenful has every character that it passed over.
 - **Chords.** A chord holds just the keys that were pressed, each cursor key with what was above it when it first went down. It's recorded once, under the next number, when its last key comes up. The last 10,000 are kept unchanged.
 - **Listeners.** A listener starts at the number that `e` gives, which is the one that it asked for or else the next. While it's catching up, it's sent the chord that was recorded under each number, once and in order, in the bytes given above. It only loses chords if it's more than 10,000 behind, and is then told how many.
-- **Whole numbers.** A revision is read from all four of its bytes in `W`, and written in all four in `s`. A chord's number in `E` and `e`, and the count in `T`, are whole too.
+- **Whole numbers.** A revision is read from all four of its bytes in `W` and `G`, and written in all four in `s`. The offset in `G`, a chord's number in `E` and `e`, and the count in `T`, are whole too.
 - **Valid requests are accepted.** `E`, or one that changes the display or its keys, is only refused for a reason in the table above. A change is only answered with `o` if it was made.
 
 The proofs are about calls that return, so they don't rule out a panic. Indexes, arithmetic, `require` lines and the sizes of a frame's fields are checked at run time.
 
 ## What's only tested
 - The rest of decoding requests and encoding replies, and which code a refusal gets.
-- The answers to `I`, `P` and `S`, including the counts.
+- The answers to `I`, `P`, `S` and `V`, including the counts. `V` asks the same proved function as `N` does.
+- How long panning back takes.
 - That the connection's loop passes on each request just once, and that one `T` gives the same pins as that many single ticks.
 - The timer's pace, and that it wakes for any request that lets a pin move.
 - Keeping a listener's place between catch-ups, waking it for a new chord, and sending it the last ones at a shutdown.
 - The options, timeouts, shutdown, and clients taking turns.
 
-Random scripts of every command are compared with a slow model (src/slow_model.tests), both on the device and byte for byte through the server. Other tests have several callers act at once, and test/run.stet runs the largest sizes through the built program.
+Random scripts of every command are compared with a slow model (src/slow_model.tests), both on the device and byte for byte through the server. Other tests pan through random text on damaged displays, or have several callers act at once, and test/run.stet runs the largest sizes through the built program.

@@ -407,7 +407,6 @@ pub fn Display.refresh(edit self, power: Size) -> Size {
   // Each row has had its turn, so what the invariants say of the turns holds of the rows.
   prove every at in 0..@rows.size { order.has(at) }
   prove moved == power or every row in @rows { row.movable_count() == 0 }
-  prove moved == power or @rows.sum(row => row.movable_count()) == 0
   prove every near in 0..@rows.size {
     every far in 0..@rows.size {
       if distances[near] < distances[far] and @rows[far] != (old @rows)[far] {

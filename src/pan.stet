@@ -87,7 +87,6 @@ fn next_screenful(excerpt: Excerpt, failed: [List<Bool>], runs: [Int]) -> View? 
     invariant reflow_rules.start_of(excerpt, failed, row)
       == reflow_rules.Progress { line, offset: next }
     invariant line <= row and next <= excerpt.dots(line).size
-    invariant line == row or reflow_rules.has_text_left(excerpt, line, next)
     invariant line_has_cell == rules.is_begun(excerpt, failed, line, row)
     invariant every above in 0..row { reflow_rules.start_of(excerpt, failed, above).line <= line }
 
@@ -97,9 +96,7 @@ fn next_screenful(excerpt: Excerpt, failed: [List<Bool>], runs: [Int]) -> View? 
     next = skip_blanks(text, end)
     if next == text.size {
       line += 1
-      spec following = line
       while line <= row and excerpt.is_blank(line) {
-        invariant following <= line <= row + 1
         invariant reflow_rules.resumed(excerpt, line, 0, row + 1)
           == reflow_rules.start_of(excerpt, failed, row + 1)
 
@@ -132,8 +129,6 @@ fn end_of_row(text: [u8], start: Size, failed: [List<Bool>], row: Size, runs: [I
   room_after = runs[row_after(row, failed.size)]
   var next = start
   for column in 0..cells.size {
-    invariant next == reflow_rules.next_at(text, start, failed, row, column), next <= text.size
-
     if takes_next(text, next, cells, column, room_after) { next += 1 }
   }
 

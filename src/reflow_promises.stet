@@ -90,19 +90,7 @@ pub proof fn word_that_fits_is_whole(
   text = excerpt.dots(line)
   placed_when_next(excerpt, failed, line, offset, row, column)
   prove rules.word_end(text, offset) == offset + size
-  prove rules.word_size(text, offset) == size
-  prove every at: Size {
-    if all_work(failed, row, at, size) { rules.fits_at(rules.cells_of(failed, row), at, size) }
-  }
 
-  prove every at: Size {
-    if all_work(failed, row_after(failed, row), at, size) {
-      rules.fits_at(rules.cells_of(failed, row_after(failed, row)), at, size)
-    }
-  }
-
-  prove rules.fits_ahead(failed, row, column, size)
-  prove all_work(failed, row, column, size)
   prove every i in 0..size {
     reflowed_at(excerpt, failed, row, column + i) == excerpt.character_at(line, offset + i)
   } by {
@@ -194,8 +182,6 @@ pub proof fn row_of_blanks_is_never_moved(
       and is_row_of_blanks(excerpt, source.row - excerpt.view.row) {
     source.row - excerpt.view.row == row
   }
-
-  start_has_text(excerpt, failed, row)
 }
 
 // Adding blanks to the ends of lines moves no other character. Each cell keeps the one that it had,

@@ -81,36 +81,6 @@ proof fn begun_means_a_cell(page: Page, view: View, failed: [List<Bool>], line: 
   } by {
     cell_is_in_its_row(excerpt, failed, row, column)
   }
-
-  prove every row in 0..failed.size {
-    if start_of(excerpt, failed, row).line == line
-        and start_of(excerpt, failed, row).offset < end_of(excerpt, failed, row) {
-      row_has_cell(page, view, failed, view.row + line)
-    }
-  } by {
-    row_that_advances_has_a_cell(excerpt, failed, row)
-  }
-}
-
-proof fn row_that_advances_has_a_cell(excerpt: Excerpt, failed: [List<Bool>], row: Size) {
-  spec start = start_of(excerpt, failed, row)
-
-  require row < failed.size, start.offset < end_of(excerpt, failed, row)
-
-  claim any column in 0..failed[row].size {
-    reflowed_at(excerpt, failed, row, column).source is some(source)
-      and source.row == excerpt.view.row + start.line
-  }
-
-  text = excerpt.dots(start.line)
-  if range_list(0, failed[row].size)
-        .find_where(column => takes(text, start.offset, failed, row, column))
-      is some(first) {
-    reflow_promises.waits_until_taken(text, start.offset, failed, row, first)
-    prove reflowed_at(excerpt, failed, row, first) == excerpt.character_at(start.line, start.offset)
-  } else {
-    reflow_promises.waits_until_taken(text, start.offset, failed, row, failed[row].size)
-  }
 }
 
 proof fn cells_come_before_forward(page: Page, view: View, failed: [List<Bool>], at: View) {
@@ -142,9 +112,7 @@ proof fn hidden_comes_after_forward(page: Page, view: View, failed: [List<Bool>]
   excerpt = Excerpt { page, view }
   line = at.row - view.row
   offset = if line == 0 { at.offset - view.offset } else { at.offset }
-  prove excerpt.character_at(line, offset) == page.character_at(at.row, at.offset)
   reflow_promises.never_passed(excerpt, failed, line, offset, failed.size)
-  reflow_promises.start_has_text(excerpt, failed, failed.size)
 }
 
 // ## Some of the view's row gets a cell
@@ -161,14 +129,8 @@ proof fn idle_row_leaves_a_word(text: [u8], start: Int, failed: [List<Bool>], ro
   claim fits_from(failed[if row + 1 == failed.size { 0 } else { row + 1 }], 0, size)
 
   prove every column in 0..failed[row].size { not takes(text, start, failed, row, column) } by {
-    next_grows(text, start, failed, row, column, failed[row].size)
     next_grows(text, start, failed, row, column + 1, failed[row].size)
   }
-
-  if failed[row].find(false) is some(working) { prove not takes(text, start, failed, row, working) }
-
-  prove size > 0
-  prove every column in 0..failed[row].size { not fits_at(failed[row], column, size) }
 }
 
 proof fn idle_rows_stay_put(excerpt: Excerpt, failed: [List<Bool>], row: Size) {
@@ -181,7 +143,6 @@ proof fn idle_rows_stay_put(excerpt: Excerpt, failed: [List<Bool>], row: Size) {
   claim start.line == 0 and end_of(excerpt, failed, row) == start.offset
   claim start.offset == if row == 0 { 0 } else { after_blanks(excerpt.dots(0), 0) }
 
-  start_grows(excerpt, failed, row, failed.size)
   if row > 0 { idle_rows_stay_put(excerpt, failed, row - 1) }
 }
 
@@ -194,13 +155,13 @@ proof fn first_line_is_begun(excerpt: Excerpt, failed: [List<Bool>]) {
   claim rules.is_begun(excerpt, failed, 0, failed.size)
 
   text = excerpt.dots(0)
-  prove has_text_left(excerpt, 0, 0)
   if not rules.is_begun(excerpt, failed, 0, failed.size)
       and failed.find_where(cells => cells.has(false)) is some(row) {
     after = if row + 1 == failed.size { 0 } else { row + 1 }
     idle_rows_stay_put(excerpt, failed, row)
-    idle_rows_stay_put(excerpt, failed, after)
     idle_row_leaves_a_word(text, start_of(excerpt, failed, row).offset, failed, row)
+
+    // The word fits on the next row, which takes nothing either, and so can't have room for it.
     prove failed[after].has(false)
     idle_row_leaves_a_word(text, start_of(excerpt, failed, after).offset, failed, after)
   }
@@ -236,7 +197,6 @@ proof fn padding_keeps_row(excerpt: Excerpt, padded: Excerpt, failed: [List<Bool
 
   reflow_promises.padding_keeps_start(excerpt, padded, failed, row)
   reflow_promises.start_has_text(excerpt, failed, row)
-  reflow_promises.start_has_text(excerpt, failed, row + 1)
   reflow_promises.padding_keeps_next(
     excerpt,
     padded,
@@ -257,7 +217,6 @@ proof fn padding_keeps_forward(page: Page, padded: Page, view: View, failed: [Li
   longer = Excerpt { page: padded, view }
   rest = start_of(excerpt, failed, failed.size)
   reflow_promises.padding_keeps_start(excerpt, longer, failed, failed.size)
-  reflow_promises.start_has_text(excerpt, failed, failed.size)
   reflow_promises.padding_keeps_words(excerpt, longer, rest.line, rest.offset)
   prove every row in 0..failed.size {
     start_of(longer, failed, row) == start_of(excerpt, failed, row)
@@ -269,9 +228,6 @@ proof fn padding_keeps_forward(page: Page, padded: Page, view: View, failed: [Li
     padding_keeps_row(excerpt, longer, failed, row)
     if row + 1 < failed.size { start_grows(excerpt, failed, row + 1, failed.size) }
   }
-
-  prove rules.is_begun(longer, failed, rest.line, failed.size)
-    == rules.is_begun(excerpt, failed, rest.line, failed.size)
 }
 
 proof fn padding_keeps_last_before(

@@ -58,7 +58,6 @@ pub proof fn never_passed(
 
   if row > 0 {
     never_passed(excerpt, failed, line, offset, row - 1)
-    start_has_text(excerpt, failed, row - 1)
     above = rules.start_of(excerpt, failed, row - 1)
     text = excerpt.dots(above.line)
     end = rules.next_at(text, above.offset, failed, row - 1, failed[row - 1].size)
@@ -125,13 +124,7 @@ pub proof fn start_has_text(excerpt: Excerpt, failed: [List<Bool>], row: Size) {
   if row > 0 { start_has_text(excerpt, failed, row - 1) }
 }
 
-pub proof fn waits_until_taken(
-  text: [u8],
-  start: Int,
-  failed: [List<Bool>],
-  row: Size,
-  column: Int,
-) {
+proof fn waits_until_taken(text: [u8], start: Int, failed: [List<Bool>], row: Size, column: Int) {
   require column >= 0,
     every earlier in 0..column { not rules.takes(text, start, failed, row, earlier) }
   decreases column

@@ -18,7 +18,7 @@ Then, in another terminal, `python3 examples/demo.py 7000` breaks a cell and pri
 All connections share one display. Nothing is saved, so a restart gives a fresh one. There are three limits to plan for:
 - Chord numbers start at 0 again after a restart, and a listener that comes back gets no notice of that.
 - The timer can run slow, and lost time isn't made up. For an exact count of ticks, use `--manual`.
-- With reflowing on, panning back measures the text from its start, while other callers and the timer wait. At the largest sizes that takes about a millisecond, or up to a fifth of a second if many cells have failed.
+- With reflowing on, panning back measures the text from its start, while other callers and the timer wait. At the largest sizes that takes about a millisecond, or about a quarter of a second with the worst pattern of failed cells that was tried.
 
 ## The protocol
 A frame is a letter, a two-byte size and a payload of that size. Numbers are big-endian, and a field is one byte unless its size is in brackets. Rows, columns and offsets count from 0. In a pattern of dots or pins, bit 0 is dot 1 and bit 7 is dot 8, as in Unicode braille.

@@ -15,6 +15,9 @@ There are none.
 9. Under the timer, a pin that can move does move, whichever request made it able to.
 10. With reflowing on, a working cell and nothing else changing, panning forward to the end gives every character from the view onward a cell exactly once, in order. Panning back skips none.
 11. Adding blanks to a row's end never changes where panning goes.
+12. A panning chord takes me just where one `N` would.
+13. No other chord moves the view.
+14. Without `--pan-keys`, keys never change the display, and keys 9 and 10 are like any other.
 
 ## Other rules
 **Updates**
@@ -44,7 +47,7 @@ There are none.
 **Panning**
 
 Here a character is any pattern but a blank.
-- Only `N` and `G` move the view. Writes, failures, repairs and `R` leave it alone, even past its row's end.
+- Only `N`, `G` and panning chords move the view. Writes, failures, repairs and `R` leave it alone, even past its row's end.
 - With reflowing on, forward goes to the first character, at or after the view, that has no cell. If nothing in that character's row has a cell, not even a blank, it goes to the row's start instead, to keep the indent. It's refused if there's no such character, or no working cell.
 - With reflowing on, back goes to the last view before the present one among (0, 0) and those that panning forward from there would reach, with the present text and failures.
 - With reflowing off, forward adds the display's width to the offset. It's refused unless the view's row or a later one has a character past the right edge.
@@ -52,6 +55,12 @@ Here a character is any pattern but a blank.
 - Back is always refused at (0, 0).
 - `G` checks the row and the offset before the revision. The offset may be past the row's end.
 - Moving the view moves no pin by itself. Cursor requests give positions in the whole source, and a changing cell reports what it last showed in full, even if that was under another view.
+
+**Panning keys**
+- With `--pan-keys`, a panning chord is key 9 alone, for back, or key 10 alone, for forward. Any other key in the chord stops it from panning, even a cursor key or one that has already come up. A press that was refused isn't in the chord.
+- It pans once, when `U` or `A` ends it and before that request is answered, whichever connections sent its requests. It goes by the view, text, failures and reflowing of that moment.
+- It's numbered and reported to listeners like any other chord (rule 4).
+- If there's nowhere to pan, the view stays, but the chord still ends and is reported, and the request gets `o`.
 
 **Keys**
 - Keys and fingers belong to the display, and stay down when the connection that pressed them closes.

@@ -26,6 +26,7 @@ pub type Device {
   display: Display,
   power: Power,
   pace: Pace,
+  has_pan_keys: Bool = false,
   keyboard: Keyboard = Keyboard(),
   journal: Journal = Journal(),
 }
@@ -44,8 +45,15 @@ fn Device.visit_tables(edit self, edit visitor: Visitor) { @journal.visit_tables
 const device_changed = tasks.Notify.new()
 pub const chord_ended = tasks.Notify.new()
 
-pub fn new(rows: RowCount, columns: ColumnCount, power: Power, pace: Pace) -> SharedState<Device> {
-  shared_state.new(Device { display: Display(rows, columns), power, pace }, Device.visit_tables)
+pub fn new(
+  rows: RowCount,
+  columns: ColumnCount,
+  power: Power,
+  pace: Pace,
+  has_pan_keys: Bool,
+) -> SharedState<Device> {
+  device = Device { display: Display(rows, columns), power, pace, has_pan_keys }
+  shared_state.new(device, Device.visit_tables)
 }
 
 // ## Commands
@@ -170,14 +178,23 @@ fn Device.apply(edit self, command: Command) fails Refusal {
     :go_to(position) => @display.go_to(position)
     :press(:numbered(number)) => @keyboard.press(number)
     :press(:cursor(spot)) => @keyboard.press_cursor(@display.cursor_request(spot))
-    :release(key) => if @keyboard.release(key) is some(chord) { @journal.record(chord) }
-    :release_all => if @keyboard.release_all() is some(chord) { @journal.record(chord) }
+    :release(key) => if @keyboard.release(key) is some(chord) { @end_chord(chord) }
+    :release_all => if @keyboard.release_all() is some(chord) { @end_chord(chord) }
     :tick(count) => {
       // Beside a timer, these ticks would take the display over its power limit.
       if @pace is not :manual { fail Refusal.not_manual }
       @tick(count)
     }
   }
+}
+
+fn Device.end_chord(edit self, take chord: Chord) {
+  if @has_pan_keys and chord.pan_direction() is some(direction) {
+    // Refusing the request would leave the key down, and the chord unreported.
+    @display.pan(direction) catch :nowhere_to_pan {}
+  }
+
+  @journal.record(chord)
 }
 
 // The chord took in this key. A cursor key brings what's above it, the first time that it's

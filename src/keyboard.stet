@@ -2,6 +2,7 @@
 // that's pressed while any is down, and ends when the last comes up.
 import ./display { CursorRequest }
 import ./geometry { Spot, max_columns }
+import ./pan { Direction }
 import ./refusal { Refusal }
 
 // The most cursor keys in one chord. That's enough to slide a finger along the widest row.
@@ -15,6 +16,17 @@ pub type KeyId = numbered(KeyNumber) | cursor(Spot)
 
 // Bit n of `keys` is key n. The cursor keys are in the order that they first went down.
 pub data Chord { keys: u16 = 0, cursors: List<CursorRequest> = [] }
+
+const back_key = 9
+const forward_key = 10
+
+// Which way this chord pans, on a display that has panning keys.
+pub fn Chord.pan_direction(self) -> Direction? {
+  if not @cursors.is_empty() { return none }
+  if @keys == u16(1) << back_key { return :back }
+  if @keys == u16(1) << forward_key { return :forward }
+  none
+}
 
 pub type Keyboard {
   pub readonly down: Set<KeyId> = Set(),

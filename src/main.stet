@@ -19,6 +19,7 @@ data Options is cli.Cli {
   power: Power = 8,           // how many pins can move in one tick
   tick: TickLength = 10ms,    // how long a tick takes
   manual: Bool,               // tick only when a caller asks, so that tests repeat exactly
+  pan_keys: Bool,             // pan back on a chord of key 9 alone, and forward on key 10 alone
 }
 
 // The device only changes by a request or on the timer, and its pins only move in a tick.
@@ -33,7 +34,7 @@ claim never uses journal.Journal.record except [device.Device.apply]
 fn main() {
   options = cli.read<Options>("braille")
   pace: Pace = if options.manual { :manual } else { :timed(options.tick) }
-  with Shared = device.new(options.rows, options.columns, options.power, pace) {
+  with Shared = device.new(options.rows, options.columns, options.power, pace, options.pan_keys) {
     has_listened = listener.serve(
       "127.0.0.1",
       options.port,

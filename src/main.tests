@@ -766,10 +766,14 @@ test "the display reports its view, and where panning forward would go" {
 
 // ## Panning
 
+fn write_six_words() {
+  script([reflow(true), write(0, 1, braille("one two three four five six"))])
+  script([write(1, 1, braille("  ok end"))])
+}
+
 fn with_six_words(scenario: fn()) {
   with_size(2, 8, () => {
-    script([reflow(true), write(0, 1, braille("one two three four five six"))])
-    script([write(1, 1, braille("  ok end"))])
+    write_six_words()
     scenario()
   })
 }
@@ -922,6 +926,156 @@ test "during a shutdown, the view is reported but can't be moved" {
     requests = concat([forward(), back(), go_to(0, 0, 1), frame('V', [])])
     (replies, _) = tasks.all(() => frames_until_closed("script", requests), send_sigterm)
     expect replies.join([]) == concat([shutting_down.repeat(3), view_frame((0, 14), (1, 0))])
+  })
+}
+
+// ## Panning keys
+
+fn with_pan_keys(options: List<Str>, scenario: fn()) {
+  scenarios.run(main, settings: options + ["--port=8090", "--pan-keys"], scenario)
+}
+
+fn with_pan_keys_and_six_words(scenario: fn()) {
+  with_pan_keys(["--rows=2", "--columns=8", "--manual"], () => {
+    write_six_words()
+    scenario()
+  })
+}
+
+fn tap_key(key: [u8]) { script([press(key), release(key)]) }
+
+test "a panning key pans when its chord ends, whoever ends it and however" {
+  with_pan_keys_and_six_words(() => {
+    script([press([10]), tick(100)])
+    expect_view((0, 0), (0, 14))
+    expect_shown(["one two", "three"], hidden: 16)
+    script([release([10])])
+    expect_view((0, 14), (1, 0))
+    expect_shown(["four", "five six"], hidden: 16)
+
+    tap_key([10])
+    expect_view((1, 0), no_view)
+    expect_shown(["  ok end", ""], hidden: 22)
+    script([press([9])])
+    expect send("other", frame('A', [])) == done
+    expect_view((0, 14), (1, 0))
+  })
+}
+
+test "a chord with any other key in it doesn't pan" {
+  with_pan_keys_and_six_words(() => {
+    tap_key([10])
+    others: List<List<u8>> = [[0], [9], [0, 0]]
+    for other in others {
+      script([press([10]), press(other), release(other), release([10])])
+      expect_view((0, 14), (1, 0))
+    }
+
+    tap_key([11])
+    expect_view((0, 14), (1, 0))
+    script([press([0, 0]), press([9]), release([0, 0]), frame('A', [])])
+    expect_view((0, 14), (1, 0))
+  })
+}
+
+test "a panning chord starts from the view as it is when the chord ends" {
+  with_pan_keys_and_six_words(() => {
+    tap_key([10])
+    script([press([10]), go_to(0, 8, 1), release([10])])
+    expect_view((0, 19), no_view)
+    expect_shown(["five six", "  ok end"], hidden: 15)
+  })
+}
+
+test "with reflowing off, the panning keys move all rows by the display's width" {
+  with_pan_keys(["--rows=2", "--columns=4", "--manual"], () => {
+    script([write(0, 1, braille("ab")), write(1, 1, braille("cdefghijk"))])
+    tap_key([10])
+    expect_view((0, 4), (0, 8))
+    tap_key([10])
+    expect_view((0, 8), no_view)
+    tap_key([9])
+    expect_view((0, 4), (0, 8))
+    expect_shown(["", "ghij"], hidden: 7)
+  })
+}
+
+test "after a panning chord, the pins wait for ticks and for power" {
+  with_pan_keys(["--rows=1", "--columns=2", "--power=1", "--manual"], () => {
+    script([reflow(true), write(0, 1, braille("aa cc")), tick(2)])
+    tap_key([10])
+    expect_view((0, 3), no_view)
+    expect send("a", frame('P', [])) == frame('p', braille("aa"))
+    expect send("a", frame('S', [])).be16(3) == 2
+    for expected in ["ca", "cc"] {
+      script([tick(1)])
+      expect send("a", frame('P', [])) == frame('p', braille(expected))
+    }
+  })
+}
+
+test "a panning chord wakes the timer, and a key that's held doesn't repeat" {
+  with_pan_keys(["--rows=1", "--columns=2"], () => {
+    script([reflow(true), write(0, 1, braille("aa cc"))])
+    wait(300ms)
+    expect send("a", frame('P', [])) == frame('p', braille("aa"))
+    tap_key([10])
+    wait(300ms)
+    expect send("a", frame('P', [])) == frame('p', braille("cc"))
+
+    script([press([9])])
+    wait(30s)
+    expect send("a", frame('P', [])) == frame('p', braille("cc"))
+    script([frame('A', [])])
+    wait(300ms)
+    expect send("a", frame('P', [])) == frame('p', braille("aa"))
+  })
+}
+
+test "without the option, keys 9 and 10 don't pan" {
+  with_six_words(() => {
+    tap_key([10])
+    expect_view((0, 0), (0, 14))
+    script([forward()])
+    tap_key([9])
+    expect_view((0, 14), (1, 0))
+  })
+}
+
+test "a panning chord is accepted and reported once, even if there's nowhere to pan" {
+  with_pan_keys_and_six_words(() => {
+    expect send("listener", listen_from(0)) == listening(0)
+    ending = each(release([9]), frame('A', []))
+    script([press([9]), ending])
+    expect_view((0, 0), (0, 14))
+    for _ in 0..3 { tap_key([10]) }
+
+    expect_view((1, 0), no_view)
+    expect send("listener", [])
+      == concat([chord(0, 0x200), chord(1, 0x400), chord(2, 0x400), chord(3, 0x400)])
+  })
+}
+
+test "a refused request neither spoils a panning chord nor repeats it" {
+  with_pan_keys_and_six_words(() => {
+    expect send("a", concat([press([10]), press([10]), press([2, 0]), release([9])]))
+      == concat([done, key_already_down, out_of_range, key_not_down])
+    expect send("a", concat([release([10]), release([10]), frame('A', [])]))
+      == concat([done, key_not_down, done])
+    expect_view((0, 14), (1, 0))
+  })
+}
+
+test "callers that end a panning chord at once pan once, before any of them is answered" {
+  with_pan_keys_and_six_words(() => {
+    script([press([10])])
+    replies = simulate(only: [], () => tasks.map_index(4, i => {
+      ending = if i % 2 == 0 { release([10]) } else { frame('A', []) }
+      send("client-{i}", ending + frame('V', []))
+    }))
+
+    expect replies.all(reply => reply.ends_with(view_frame((0, 14), (1, 0))))
+    expect send("listener", listen_from(0)) == listening(0) + chord(0, 0x400)
   })
 }
 

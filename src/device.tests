@@ -8,6 +8,15 @@ import ./view { View }
 
 fn pair_of(view: View) -> (Size, Size) { (view.row, view.offset) }
 
+fn device_like(model: Model) -> Device {
+  Device {
+    display: Display(height, width),
+    power: pins_per_tick,
+    pace: :manual,
+    has_pan_keys: model.has_pan_keys,
+  }
+}
+
 fn refusal_from(attempt: fn() fails Refusal) -> Refusal? {
   attempt() catch refusal { return refusal }
   none
@@ -16,8 +25,8 @@ fn refusal_from(attempt: fn() fails Refusal) -> Refusal? {
 test "the pins, the counts, the view, every cursor key and the chords agree with the model" (
   seed: u64,
 ) {
-  var rng = random.new(seed), model = Model(), place: Size = 0
-  var device = Device { display: Display(height, width), power: pins_per_tick, pace: :manual }
+  var rng = random.new(seed), model = Model(has_pan_keys: each(false, true)), place: Size = 0
+  var device = device_like(model)
   for step in 0..180 {
     command = model.random_command(edit rng, step)
     expect refusal_from(() => device.apply(command)) == refusal_from(() => model.apply(command))
@@ -37,8 +46,8 @@ test "the pins, the counts, the view, every cursor key and the chords agree with
 test "adding blanks to the ends of rows moves no character, hides none, and pans alike" (
   seed: u64,
 ) {
-  var rng = random.new(seed), model = Model()
-  var plain = Device { display: Display(height, width), power: pins_per_tick, pace: :manual }
+  var rng = random.new(seed), model = Model(has_pan_keys: each(false, true))
+  var plain = device_like(model)
   var padded = copy plain
   for step in 0..180 {
     command = model.random_command(edit rng, step)
@@ -133,5 +142,26 @@ test "panning to the end gives each character a cell once, and panning back skip
 
     expect returning.view == View { row: 0, offset: 0 }
     expect characters_of(display).all(at => at >= start or seen.has(at))
+  }
+}
+
+test "a panning chord leaves the display just as one N would" (seed: u64) {
+  var rng = random.new(seed)
+  for _ in 0..20 {
+    var by_request = Device { display: random_display(edit rng), power: 1, pace: :manual }
+    by_request.apply(:set_reflowing(rng.below(2) == 0))
+    var by_keys = Device { ..by_request, has_pan_keys: true }
+    for _ in 0..8 {
+      (number, direction): (u8, Direction) = if rng.below(2) == 0 {
+        (9, :back)
+      } else {
+        (10, :forward)
+      }
+
+      _ = refusal_from(() => by_request.apply(:pan(direction)))
+      by_keys.apply(:press(:numbered(number)))
+      by_keys.apply(if rng.below(2) == 0 { :release(:numbered(number)) } else { :release_all })
+      expect by_keys.display == by_request.display
+    }
   }
 }

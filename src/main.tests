@@ -1131,52 +1131,46 @@ fn model_reply(edit model: Model, command: Command) -> List<u8> {
   frame('o', [])
 }
 
-test "every byte that the server sends agrees with the model" (seed: u64) {
-  scenarios.run(
-    main,
-    settings: [
-      "--port=8090",
-      "--manual",
-      "--rows={height}",
-      "--columns={width}",
-      "--power={pins_per_tick}",
-    ],
-    () => {
-      var rng = random.new(seed), model = Model()
-      expect send("a", listen_from(0)) == listening(0)
-      for step in 0..120 {
-        command = model.random_command(edit rng, step)
-        number = model.chords.size
-        var expected = model_reply(edit model, command)
-        if model.chords.get(number) is some(ended) {
-          expected += chord(u64(number), ended.keys, ended.cursors.flat_map(cursor_bytes))
-        }
+// Runs a server of the model's size, with panning keys and without, and tells the scenario which.
+fn with_model_size(options: List<Str>, scenario: fn(Bool)) {
+  has_pan_keys = each(false, true)
+  size: List<Str> = ["--port=8090", "--rows={height}", "--columns={width}"]
+  keys: List<Str> = if has_pan_keys { ["--pan-keys"] } else { [] }
+  scenarios.run(main, settings: size + keys + options, () => scenario(has_pan_keys))
+}
 
-        expected += frame('p', model.cells.map(cell => cell.pins)) + status_frame(model.status())
-        expected += view_frame(model.view, model.view_ahead() else no_view)
-        queries = concat([frame('P', []), frame('S', []), frame('V', [])])
-        expect send("a", command_frame(command) + queries) == expected
+test "every byte that the server sends agrees with the model" (seed: u64) {
+  with_model_size(["--manual", "--power={pins_per_tick}"], has_pan_keys => {
+    var rng = random.new(seed), model = Model(has_pan_keys)
+    expect send("a", listen_from(0)) == listening(0)
+    for step in 0..120 {
+      command = model.random_command(edit rng, step)
+      number = model.chords.size
+      var expected = model_reply(edit model, command)
+      if model.chords.get(number) is some(ended) {
+        expected += chord(u64(number), ended.keys, ended.cursors.flat_map(cursor_bytes))
       }
-    },
-  )
+
+      expected += frame('p', model.cells.map(cell => cell.pins)) + status_frame(model.status())
+      expected += view_frame(model.view, model.view_ahead() else no_view)
+      queries = concat([frame('P', []), frame('S', []), frame('V', [])])
+      expect send("a", command_frame(command) + queries) == expected
+    }
+  })
 }
 
 // The timer has come to rest before each command, so it's that command which has to wake it.
 test "under the timer, each pin that can move does, whichever request let it" (seed: u64) {
-  scenarios.run(
-    main,
-    settings: ["--port=8090", "--rows={height}", "--columns={width}", "--power=200"],
-    () => {
-      var rng = random.new(seed), model = Model()
-      for step in 0..120 {
-        command = model.random_command(edit rng, step)
-        if command is :tick(_) { continue }
-        expect send("a", command_frame(command)) == model_reply(edit model, command)
-        wait(20ms)
-        while model.status().moving_pins > 0 { model.apply(:tick(1)) }
+  with_model_size(["--power=200"], has_pan_keys => {
+    var rng = random.new(seed), model = Model(has_pan_keys)
+    for step in 0..120 {
+      command = model.random_command(edit rng, step)
+      if command is :tick(_) { continue }
+      expect send("a", command_frame(command)) == model_reply(edit model, command)
+      wait(20ms)
+      while model.status().moving_pins > 0 { model.apply(:tick(1)) }
 
-        expect send("a", frame('P', [])) == frame('p', model.cells.map(cell => cell.pins))
-      }
-    },
-  )
+      expect send("a", frame('P', [])) == frame('p', model.cells.map(cell => cell.pins))
+    }
+  })
 }

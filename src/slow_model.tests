@@ -24,6 +24,7 @@ pub data ModelCell {
 pub data Model {
   lines: List<Line>,
   cells: List<ModelCell>,
+  has_pan_keys: Bool,
   is_reflowing: Bool = false,
   view: (Size, Size) = (0, 0),  // a row and an offset
   down: List<KeyId> = [],
@@ -32,8 +33,12 @@ pub data Model {
   chords: List<Chord> = [],
 }
 
-pub fn Model.new() -> Model {
-  Model { lines: List.filled(height, Line {}), cells: List.filled(height * width, ModelCell {}) }
+pub fn Model.new(has_pan_keys: Bool) -> Model {
+  Model {
+    lines: List.filled(height, Line {}),
+    cells: List.filled(height * width, ModelCell {}),
+    has_pan_keys,
+  }
 }
 
 pub fn spot_of(at: Int) -> Spot { Spot { row: u8(at / width), column: u8(at % width) } }
@@ -213,6 +218,8 @@ pub fn Model.apply(edit self, command: Command) fails Refusal {
 
   if @down.is_empty() and not @struck.is_empty() {
     @chords.push(replace(edit @typing, Chord {}))
+    if @has_pan_keys and @struck == [:numbered(9)] { @view = @view_behind() else @view }
+    if @has_pan_keys and @struck == [:numbered(10)] { @view = @view_ahead() else @view }
     @struck.clear()
   }
 
@@ -267,12 +274,18 @@ fn Model.random_position(self, edit rng: random.Rng) -> Position {
   Position { row, offset, revision: if rng.below(8) == 0 { revision ^ 1 } else { revision } }
 }
 
+// Where there are panning keys, they're pressed most, or few chords would have one alone.
+fn Model.random_key(self, edit rng: random.Rng, spot: Spot) -> KeyId {
+  if @has_pan_keys and rng.below(3) > 0 { return :numbered(u8(9 + rng.below(2))) }
+  if rng.below(2) == 0 { :cursor(spot) } else { :numbered(u8(rng.below(16))) }
+}
+
 // Few patterns and rising revisions, so that texts overlap and only some updates come late. Most
 // lifts and releases pick something that's down, or every row would soon have a finger on it, and
 // few chords would end.
 pub fn Model.random_command(self, edit rng: random.Rng, step: Int) -> Command {
   spot = random_spot(edit rng)
-  key: KeyId = if rng.below(2) == 0 { :cursor(spot) } else { :numbered(u8(rng.below(16))) }
+  key = @random_key(edit rng, spot)
   touched = List.filled_by(@cells.size, at => at).filter(at => @cells[at].pressed is not none)
   patterns: [u8; 6] = [0, 0, 0x01, 0x03, 0x1c, 0xff]
   match rng.below(25) {

@@ -11,6 +11,7 @@ import ./journal { Journal, Notice }
 import ./keyboard { Chord, KeyId, Keyboard, only_key_changed }
 import ./protocol { Command, Query, Reply, Status }
 import ./refusal { Refusal }
+import ./view { View }
 
 pub shared port Shared = SharedState<Device>
 
@@ -31,6 +32,7 @@ pub type Device {
   journal: Journal = Journal(),
 }
   claim every method { @power == old @power and @pace == old @pace }
+  claim every method { @has_pan_keys == old @has_pan_keys }
 
   // No row ever goes back to an older revision, or has two texts under one revision.
   claim every method {
@@ -152,7 +154,8 @@ fn Device.apply(edit self, command: Command) fails Refusal {
   claim @display.is_reflowing
     == if command is :set_reflowing(is_on) { is_on } else { old @display.is_reflowing }
 
-  // Only panning and going to a position move the view, and each goes just where it should.
+  // Only panning, going to a position and ending a panning chord move the view, and each goes just
+  // where it should.
   spec view = old @display.view
   claim match command {
     :pan(direction) => match (old @display).destination_by_rules(direction) {
@@ -166,7 +169,26 @@ fn Device.apply(edit self, command: Command) fails Refusal {
     } else {
       fails and @display.view == view
     }
+    :release(_) | :release_all if @has_pan_keys and @keyboard.down.is_empty() =>
+      @display.view == view_after(keyboard.chord, old @display)
     else => @display.view == view
+  }
+
+  // Keys leave the whole display alone without the option, while any is still down, and in a chord
+  // that types something or asks for the cursor.
+  claim if command is :press(_) | :release(_) | :release_all {
+    if not @has_pan_keys
+        or not @keyboard.down.is_empty()
+        or (keyboard.chord.keys & 0x1ff) != 0
+        or not keyboard.chord.cursors.is_empty() {
+      identical(@display, old @display)
+    }
+  }
+
+  // Keys never take the reader back without key 9, or forward without key 10.
+  claim if command is :release(_) | :release_all {
+    (@display.view >= view or (keyboard.chord.keys & 0x200) != 0)
+      and (@display.view <= view or (keyboard.chord.keys & 0x400) != 0)
   }
 
   match command {
@@ -195,6 +217,17 @@ fn Device.end_chord(edit self, take chord: Chord) {
   }
 
   @journal.record(chord)
+}
+
+// Key 9 alone goes where panning back would, and key 10 alone where panning forward would. The view
+// stays for any other chord, and if there's nowhere to pan.
+spec fn view_after(chord: Chord, display: Display) -> View {
+  if chord == Chord { keys: 0x200 } { return display.destination_by_rules(:back) else display.view }
+  if chord == Chord { keys: 0x400 } {
+    return display.destination_by_rules(:forward) else display.view
+  }
+
+  display.view
 }
 
 // The chord took in this key. A cursor key brings what's above it, the first time that it's

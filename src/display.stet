@@ -4,6 +4,7 @@ import ./geometry { ColumnCount, RowCount, Spot, max_cells }
 import ./layout
 import ./page { Glyph, Line, Page, Position }
 import ./pan { Direction }
+import ./pan_promises
 import ./pan_rules
 import ./reflow
 import ./reflow_rules { is_reflowed, reflowed_at }
@@ -189,9 +190,12 @@ pub fn Display.destination(self, direction: Direction) -> View? {
 pub fn Display.pan(edit self, direction: Direction) fails Refusal {
   spec destination = (old self).destination_by_rules(direction)
   claim succeeds == (destination is not none), @view == (destination else old @view)
+  claim if succeeds and direction is :forward { @view > old @view }
+  claim if succeeds and direction is :back { @view < old @view }
   claim all_stood_still(old @rows, @rows)
   claim fingers_of(@rows) == fingers_of(old @rows), failures_of(@rows) == failures_of(old @rows)
 
+  proof pan_promises.forward_makes_progress(@page, @view, failures_of(@rows))
   @view = @destination(direction) else fail Refusal.nowhere_to_pan
   aim(edit @rows, @page, @view, @columns, @is_reflowing)
 }

@@ -62,6 +62,7 @@ pub spec fn last_before(page: Page, first: View, view: View, failed: [List<Bool>
   decreases (view.row - first.row, 4096 - first.offset)
 
   claim result == first or (result.row < page.lines.size and result.offset < 4096)
+  claim result == first or result < view
 
   if forward(page, first, failed) is some(next) and first < next < view {
     last_before(page, next, view, failed)

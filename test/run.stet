@@ -137,6 +137,22 @@ fn check_longest_pan(port: net.Port) {
   }
 }
 
+fn check_longest_pan_by_keys(port: net.Port) {
+  var client = Client(port)
+  start = Clock.monotonic()
+  client.script([frame('D', [9]), frame('U', [9])])
+  if Clock.monotonic() - start > 3s { panic("key 9 took too long") }
+  if client.ask(frame('V', [])) != frame('v', [31, 0x0f, 0xfd, 31, 0x0f, 0xfe]) {
+    panic("key 9 has to go to the character before")
+  }
+
+  for _ in 0..3 { client.script([frame('D', [10]), frame('A', [])]) }
+
+  if client.ask(frame('V', [])) != frame('v', [31, 0x0f, 0xff, 255, 0, 0]) {
+    panic("key 10 has to stop at the last character")
+  }
+}
+
 fn main() {
   program = Env.get("PROGRAM") else panic("PROGRAM isn't set")
   port = settings.port("PORT") else panic("PORT isn't set")
@@ -146,6 +162,7 @@ fn main() {
     "--columns=128",
     "--power=65535",
     "--manual",
+    "--pan-keys",
   ])
   :started(server) = exec.start(command, exec.Start { output: :pipe, error: :inherit })
     else panic("the server didn't start")
@@ -158,6 +175,7 @@ fn main() {
   check_long_script_lets_others_in(port)
   check_largest_rows_of_blanks(port)
   check_longest_pan(port)
+  check_longest_pan_by_keys(port)
 
   // On Windows, :term is a kill.
   stopped = exec.stop(server, :term, 10s)

@@ -14,11 +14,12 @@ Then, in another terminal, `python3 examples/demo.py 7000` breaks a cell and pri
 | `--power` | 8 | How many pins can move in one tick |
 | `--tick` | 10ms | How long a tick takes |
 | `--manual` | | Tick only when a caller asks, so that tests repeat exactly |
+| `--pan-keys` | | Let the reader pan: a chord of key 9 alone pans back, and one of key 10 alone pans forward |
 
 All connections share one display. Nothing is saved, so a restart gives a fresh one. There are three limits to plan for:
 - Chord numbers start at 0 again after a restart, and a listener that comes back gets no notice of that.
 - The timer can run slow, and lost time isn't made up. For an exact count of ticks, use `--manual`.
-- With reflowing on, panning back measures the text from its start, while other callers and the timer wait. At the largest sizes that takes about a millisecond, or about a quarter of a second with the worst pattern of failed cells that was tried.
+- With reflowing on, panning back, by `N` or by key 9, measures the text from its start, while other callers and the timer wait. At the largest sizes that takes about a millisecond, or about a quarter of a second with the worst pattern of failed cells that was tried.
 
 ## The protocol
 A frame is a letter, a two-byte size and a payload of that size. Numbers are big-endian, and a field is one byte unless its size is in brackets. Rows, columns and offsets count from 0. In a pattern of dots or pins, bit 0 is dot 1 and bit 7 is dot 8, as in Unicode braille.
@@ -57,7 +58,9 @@ A refused request changes nothing, and gets an `x` with a code:
 | 9 | There's nowhere to pan |
 
 ### The view
-The display shows the source from its view, which is a source row and offset that all connections share. It starts at (0, 0), and only `N` and `G` move it. With reflowing on, the text is laid out as though the source began there, and panning moves by a screenful. With it off, panning moves all rows sideways by the display's width.
+The display shows the source from its view, which is a source row and offset that all connections share. It starts at (0, 0), and only `N`, `G` and the panning keys move it. With reflowing on, the text is laid out as though the source began there, and panning moves by a screenful. With it off, panning moves all rows sideways by the display's width.
+
+With `--pan-keys`, a chord of key 9 alone pans back, and a chord of key 10 alone pans forward. When `U` or `A` ends the chord, the view goes where `N` would take it, before that request is answered. If there's nowhere to pan, the view stays and the request still gets `o`. Listeners are sent a panning chord like any other, so one that answers those keys with `N` would pan twice.
 
 Cursor requests give positions in the whole source, and the count of characters with no cell includes those before the view.
 
@@ -88,11 +91,12 @@ These hold for each request that the connection's loop passes to `respond`, and 
   - A character is only hidden once the rows have run out. Each row from its own down then holds part of its source row or an earlier one that isn't all blanks, or has no working cell, or has less room for a word than the next row.
   - A row of blanks is never laid out on a row other than its own.
   - Adding blanks to the end of any row, even an empty one, never changes which cell any other character is given, or which are hidden.
-- **Panning.** Only `N` and `G` move the view. `G` puts it at the position given, and `N` where src/pan_rules.stet says. Adding blanks to the end of any row never changes where that is. With reflowing on and a working cell, and not counting blanks as characters:
+- **Panning.** Only `N`, `G` and panning chords move the view. `G` puts it at the position given, and `N` where src/pan_rules.stet says. Adding blanks to the end of any row never changes where that is. With reflowing on and a working cell, and not counting blanks as characters:
   - Forward always moves on. A screenful has just the characters from its view up to where forward goes, or all the rest if forward is refused. So while nothing else changes, panning to the end shows each character from the view onward in exactly one screenful, in order.
   - Forward goes to a character, or to the start of that character's row if nothing in the row has a cell.
   - Back goes to an earlier view, whose screenful has every character that it passed over.
-- **Chords.** A chord holds just the keys that were pressed, each cursor key with what was above it when it first went down. It's recorded once, under the next number, when its last key comes up. The last 10,000 are kept unchanged.
+- **Panning keys.** On a display that has them, the request that ends a chord of key 9 alone or key 10 alone puts the view just where `N` back or forward would at that moment, or leaves it if `N` would be refused. No other chord moves the view. Keys never take the reader back without key 9, or forward without key 10. On a display without panning keys, pressing and releasing keys changes nothing of its text, view or cells.
+- **Chords.** A chord holds just the keys that were pressed, each cursor key with what was above it when it first went down. It's recorded once, under the next number, when its last key comes up, even if it pans. The last 10,000 are kept unchanged.
 - **Listeners.** A listener starts at the number that `e` gives, which is the one that it asked for or else the next. While it's catching up, it's sent the chord that was recorded under each number, once and in order, in the bytes given above. It only loses chords if it's more than 10,000 behind, and is then told how many.
 - **Whole numbers.** A revision is read from all four of its bytes in `W` and `G`, and written in all four in `s`. The offset in `G`, a chord's number in `E` and `e`, and the count in `T`, are whole too.
 - **Valid requests are accepted.** `E`, or one that changes the display or its keys, is only refused for a reason in the table above. A change is only answered with `o` if it was made.
@@ -106,6 +110,7 @@ The proofs are about calls that return, so they don't rule out a panic. Indexes,
 - That the connection's loop passes on each request just once, and that one `T` gives the same pins as that many single ticks.
 - The timer's pace, and that it wakes for any request that lets a pin move.
 - Keeping a listener's place between catch-ups, waking it for a new chord, and sending it the last ones at a shutdown.
-- The options, timeouts, shutdown, and clients taking turns.
+- The options, including that `--pan-keys` is what gives the display its panning keys.
+- Timeouts, shutdown, and clients taking turns.
 
-Random scripts of every command are compared with a slow model (src/slow_model.tests), both on the device and byte for byte through the server. Other tests pan through random text on damaged displays, or have several callers act at once, and test/run.stet runs the largest sizes through the built program.
+Random scripts of every command are compared with a slow model (src/slow_model.tests), both on the device and byte for byte through the server, with panning keys and without. Other tests pan through random text on damaged displays, or have several callers act at once, and test/run.stet runs the largest sizes through the built program.

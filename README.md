@@ -77,39 +77,40 @@ A cursor request is the key's row and column, the condition of the cell above it
 NOTES.md has the finer rules.
 
 ## What's proved
-These hold for each request that the connection's loop passes to `respond`, and for each tick of the timer. The compiler checks that no other code calls `shared_state.change`, drives a pin, writes a row or records a chord.
+These rules are proved of what the display does with a request once it has been read, and of each tick of the timer. The compiler checks that nothing else moves a pin, writes a row or records a chord. Getting a request from the connection, and its reply back, is only tested, apart from the bytes that are named below.
 
-- **Cursor keys.** Under a settled or failed cell, the position is that of the character which the layout gives that cell in the newest text, if any, wherever the view is. With reflowing off, that's the key's own row and column added to the view's. A settled cell's pins are exactly that character's pattern. Under a changing cell, the position is that of the last character which the cell formed in full.
-- **Nearest rows first.** Ticks only change a row if they leave no pin that could move in a row nearer a finger.
-- **Updates.** A row's text is replaced exactly when a write to it has a higher revision, and nothing else changes the text. No cell is ever aimed at superseded text, and pins only move toward where they're aimed.
+- **Cursor keys.** Under a settled or failed cell, a key reports the position of that cell's character in the newest text, if it has one, wherever the view is. With reflowing off, that's the key's own row and column added to the view's. A settled cell's pins are exactly that character's pattern. Under a changing cell, a key reports the last character that the cell showed in full.
+- **Nearest rows first.** After a tick or a `T` that moved a row's pins, no row nearer a finger has a pin left that can move.
+- **Updates.** A row's text is replaced exactly when a write to it has a higher revision, and nothing else changes the text. Pins only move toward the newest text.
 - **Power.** A tick moves as many pins as the power allows, or all that can move if that's fewer. `T` gets the power of its count of ticks, and is refused while there's a timer. No other request moves a pin.
 - **Fingers and failures.** They stay as callers last set them. A pin that a finger presses on never rises, and a failed cell's pins never move. Every other wrong pin can move.
-- **Layout.** With reflowing off, each cell is given the character at its own row and column added to the view's. With it on, each is given just what src/reflow_rules.stet says. Taking the source to begin at the view:
+- **Layout.** With reflowing off, each cell is given the character at its own row and column added to the view's. With it on, each is given just what src/reflow_rules.stet says, and these hold of the text from the view onward:
   - No text is given to a failed cell. Blanks aside, the characters are the source's, in order, and only the end of the text can be missing.
   - A word is only split if it fits on neither the rest of its row nor the next row, which for the bottom row is the top row.
-  - A source row carries on in the very next cell whenever there's room to reach a blank or its end. If each row fits where it was written, nothing moves.
-  - A character is only hidden once the rows have run out. Each row from its own down then holds part of its source row or an earlier one that isn't all blanks, or has no working cell, or has less room for a word than the next row.
+  - Once a source row has begun, it carries on in the very next cell whenever there's room there to finish a word. If each row fits where it was written, nothing moves.
+  - A character is only hidden once the rows have run out. From its own row down, a row is only left unused if it has no working cell, or less room for a word than the next row. The others hold part of its source row, or of an earlier one that isn't all blanks.
   - A row of blanks is never laid out on a row other than its own.
   - Adding blanks to the end of any row, even an empty one, never changes which cell any other character is given, or which are hidden.
 - **Panning.** Only `N`, `G` and panning chords move the view. `G` puts it at the position given, and `N` where src/pan_rules.stet says. Adding blanks to the end of any row never changes where that is. With reflowing on and a working cell, and not counting blanks as characters:
-  - Forward always moves on. A screenful has just the characters from its view up to where forward goes, or all the rest if forward is refused. So while nothing else changes, panning to the end shows each character from the view onward in exactly one screenful, in order.
+  - Unless it's refused, forward moves to a later view. A screenful has just the characters from its view up to where forward goes, or all the rest if forward is refused. So while nothing else changes, panning to the end shows each character from the view onward in exactly one screenful, in order.
   - Forward goes to a character, or to the start of that character's row if nothing in the row has a cell.
   - Back goes to an earlier view, whose screenful has every character that it passed over.
 - **Panning keys.** On a display that has them, the request that ends a chord of key 9 alone or key 10 alone puts the view just where `N` back or forward would at that moment, or leaves it if `N` would be refused. No other chord moves the view. Keys never take the reader back without key 9, or forward without key 10. On a display without panning keys, pressing and releasing keys changes nothing of its text, view or cells.
 - **Chords.** A chord holds just the keys that were pressed, each cursor key with what was above it when it first went down. It's recorded once, under the next number, when its last key comes up, even if it pans. The last 10,000 are kept unchanged.
-- **Listeners.** A listener starts at the number that `e` gives, which is the one that it asked for or else the next. While it's catching up, it's sent the chord that was recorded under each number, once and in order, in the bytes given above. It only loses chords if it's more than 10,000 behind, and is then told how many.
-- **Whole numbers.** A revision is read from all four of its bytes in `W` and `G`, and written in all four in `s`. The offset in `G`, a chord's number in `E` and `e`, and the count in `T`, are whole too.
-- **Valid requests are accepted.** `E`, or one that changes the display or its keys, is only refused for a reason in the table above. A change is only answered with `o` if it was made.
+- **Listeners.** `e` gives the number that a listener asked for, or else the next. Each batch of chords that it's sent has them once each and in order, as they were recorded, in the bytes given above. It only loses chords if it's more than 10,000 behind, and is then told how many. That each batch is sent, and starts where `e` or the last batch left off, is only tested. So "each chord is reported exactly once" is only partly proved.
+- **No number is cut short.** Every byte counts in the revisions of `W`, `G` and `s`, the offset of `G`, the chord's number of `E` and `e`, and the count of `T`.
+- **Refusals.** Once it has been read, `E` or a request that changes the display or its keys is only refused for a reason in the table above. A change that isn't refused is made.
 
 The proofs are about calls that return, so they don't rule out a panic. Indexes, arithmetic, `require` lines and the sizes of a frame's fields are checked at run time.
 
 ## What's only tested
-- The rest of decoding requests and encoding replies, and which code a refusal gets.
+- That a valid frame is read at all, and as the right request, with its row, cell, key, direction or patterns.
+- That each request is carried out just once and gets its reply, with `o` only for a change that was made, and the right code for a refusal.
 - The answers to `I`, `P`, `S` and `V`, including the counts. `V` asks the same proved function as `N` does.
 - How long panning back takes.
-- That the connection's loop passes on each request just once, and that one `T` gives the same pins as that many single ticks.
+- That one `T` gives the same pins as that many single ticks.
 - The timer's pace, and that it wakes for any request that lets a pin move.
-- Keeping a listener's place between catch-ups, waking it for a new chord, and sending it the last ones at a shutdown.
+- Keeping a listener's place between batches, waking it for a new chord, and sending it the last ones at a shutdown.
 - The options, including that `--pan-keys` is what gives the display its panning keys.
 - Timeouts, shutdown, and clients taking turns.
 

@@ -1,47 +1,9 @@
 // Checks the built server for what a simulation can't show: the largest sizes, many clients, and
 // work that takes real time.
-//
-// It's run with the program's path in PROGRAM and a free port in PORT.
 import exec
 import net
-import settings
 import unix
-
-type Client { socket: net.Conn, unread: List<u8> = [] }
-
-fn Client.new(port: net.Port) -> Client { Client { socket: net.connect("127.0.0.1", port) } }
-
-fn Client.read(edit self, size: Size) -> List<u8> {
-  while @unread.size < size {
-    @unread.extend(@socket.next() else panic("the server hung up"))
-  }
-
-  rest = @unread.split_off(size)
-  replace(edit @unread, rest)
-}
-
-fn Client.read_frame(edit self) -> List<u8> {
-  header = @read(3)
-  header + @read(header.be16(1) else panic("a header has a size"))
-}
-
-fn Client.ask(edit self, request: [u8]) -> List<u8> {
-  @socket.add(request)
-  @read_frame()
-}
-
-fn Client.script(edit self, commands: [List<u8>]) {
-  @socket.add(commands.join([]))
-  if @read(3 * commands.size) != "o\0\0".repeat(commands.size) { panic("a command was refused") }
-}
-
-fn frame(kind: u8, payload: [u8]) -> List<u8> {
-  concat([[kind], u16(payload.size).be_bytes(), payload])
-}
-
-fn write(row: Int, revision: Int, patterns: [u8]) -> List<u8> {
-  frame('W', concat([[u8(row)], u32(revision).be_bytes(), patterns]))
-}
+import ./harness { Client, frame, start_server, write }
 
 fn check_one_of_many_writers_wins(port: net.Port) {
   var clients = List<Client>(), replies = List<List<u8>>()
@@ -154,19 +116,8 @@ fn check_longest_pan_by_keys(port: net.Port) {
 }
 
 fn main() {
-  program = Env.get("PROGRAM") else panic("PROGRAM isn't set")
-  port = settings.port("PORT") else panic("PORT isn't set")
-  command = exec.any_program(program, [
-    "--port={port}",
-    "--rows=32",
-    "--columns=128",
-    "--power=65535",
-    "--manual",
-    "--pan-keys",
-  ])
-  :started(server) = exec.start(command, exec.Start { output: :pipe, error: :inherit })
-    else panic("the server didn't start")
-  if Exec.stream(server, :output)?.next() is none { panic("the server didn't start") }
+  server = start_server(["--rows=32", "--columns=128", "--power=65535", "--pan-keys"])
+  port = server.port
 
   // Each check starts from what the one before it left on the display.
   check_one_of_many_writers_wins(port)
@@ -178,7 +129,7 @@ fn main() {
   check_longest_pan_by_keys(port)
 
   // On Windows, :term is a kill.
-  stopped = exec.stop(server, :term, 10s)
+  stopped = exec.stop(server.process, :term, 10s)
   if stopped is not :exited(0) and Process.system() is not :windows {
     panic("the server didn't stop cleanly")
   }

@@ -1,0 +1,52 @@
+// What the scripts share: the built server, whose path is in PROGRAM, and a client of it.
+import exec
+import net
+
+pub data Server { process: exec.Child, port: net.Port }
+
+// Starts a server with `--manual`, on a free port.
+pub fn start_server(options: List<Text>) -> Server {
+  program = Env.get("PROGRAM") else panic("PROGRAM isn't set")
+  command = exec.any_program(program, options + ["--port=0", "--manual"])
+  :started(process) = exec.start(command, exec.Start { output: :pipe, error: :inherit })
+    else panic("the server didn't start")
+  line = Exec.stream(process, :output)?.next() else panic("the server didn't start")
+  number = line.cut_last(':').1?.trim().to_int() else panic("the server didn't give its port")
+  Server { process, port: net.Port.of(number) else panic("that isn't a port") }
+}
+
+pub type Client { pub socket: net.Conn, unread: List<u8> = [] }
+
+pub fn Client.new(port: net.Port) -> Client { Client { socket: net.connect("127.0.0.1", port) } }
+
+pub fn Client.read(edit self, size: Size) -> List<u8> {
+  while @unread.size < size {
+    @unread.extend(@socket.next() else panic("the server hung up"))
+  }
+
+  rest = @unread.split_off(size)
+  replace(edit @unread, rest)
+}
+
+pub fn Client.read_frame(edit self) -> List<u8> {
+  header = @read(3)
+  header + @read(header.be16(1) else panic("a header has a size"))
+}
+
+pub fn Client.ask(edit self, request: [u8]) -> List<u8> {
+  @socket.add(request)
+  @read_frame()
+}
+
+pub fn Client.script(edit self, commands: [List<u8>]) {
+  @socket.add(commands.join([]))
+  if @read(3 * commands.size) != "o\0\0".repeat(commands.size) { panic("a command was refused") }
+}
+
+pub fn frame(kind: u8, payload: [u8]) -> List<u8> {
+  concat([[kind], u16(payload.size).be_bytes(), payload])
+}
+
+pub fn write(row: Int, revision: Int, patterns: [u8]) -> List<u8> {
+  frame('W', concat([[u8(row)], u32(revision).be_bytes(), patterns]))
+}

@@ -26,6 +26,8 @@ A frame is a letter, a two-byte size and a payload of that size. Numbers are big
 
 Each request gets one reply, in order. That's an empty `o` if the table gives none.
 
+**A request is only sure to be carried out once you've read its reply.** To end a script safely, read every reply before you close. Or close just your sending side (`shutdown(SHUT_WR)`) and read to the end, and every whole frame is carried out and answered as usual. If you close outright with replies unread, the script may be cut short without warning. What's carried out is then some first part of it, in order, with no gap and no part of a frame. A cut script can leave a key down, and no chord ends until it's released, which `A` does.
+
 | Request | Payload | What it does |
 |-|-|-|
 | `W` | row, revision (4), up to 4,096 patterns | Replaces a row of the source, if the revision is higher than the row's, which starts at 0 |
@@ -106,6 +108,7 @@ The proofs are about calls that return, so they don't rule out a panic. Indexes,
 ## What's only tested
 - That a valid frame is read at all, and as the right request, with its row, cell, key, direction or patterns.
 - That each request is carried out just once and gets its reply, with `o` only for a change that was made, and the right code for a refusal.
+- What's carried out when a caller closes its connection, or just its sending side.
 - The answers to `I`, `P`, `S` and `V`, including the counts. `V` asks the same proved function as `N` does.
 - How long panning back takes.
 - That one `T` gives the same pins as that many single ticks.

@@ -136,6 +136,18 @@ test "a frame that's malformed or too large closes the connection" {
   })
 }
 
+test "a frame that's cut off by a close is dropped, and those before it are carried out" {
+  with_display(() => {
+    writes = List.filled_by(3, row => write(u8(row), 1, [1, 1]))
+    sent = each(1..=30)
+    whole = sent / writes[0].size
+    expect send("a", writes.join([])[..sent]) == done.repeat(whole)
+    close("a")
+    script([tick(9)])
+    expect pins() == List<Text>.filled_by(3, row => if row < whole { "⠁⠁____" } else { "______" })
+  })
+}
+
 test "a shutdown doesn't wait for an idle client, a listener or the timer" {
   with_timed_display(() => {
     expect send("a", write(0, 1, [each(0, 0xff)])) == done

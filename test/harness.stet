@@ -33,6 +33,13 @@ pub fn Client.read_frame(edit self) -> List<u8> {
   header + @read(header.be16(1) else panic("a header has a size"))
 }
 
+// Returns all that arrives until the server closes or resets the connection.
+pub fn Client.read_to_end(edit self) -> List<u8> {
+  while Net.read(@socket, edit @unread, 1 << 20) is :ok(_) {}
+
+  replace(edit @unread, [])
+}
+
 pub fn Client.ask(edit self, request: [u8]) -> List<u8> {
   @socket.add(request)
   @read_frame()
@@ -49,4 +56,8 @@ pub fn frame(kind: u8, payload: [u8]) -> List<u8> {
 
 pub fn write(row: Int, revision: Int, patterns: [u8]) -> List<u8> {
   frame('W', concat([[u8(row)], u32(revision).be_bytes(), patterns]))
+}
+
+pub fn taps(count: Size) -> List<List<u8>> {
+  List.filled_by(2 * count, i => frame(if i % 2 == 0 { 'D' } else { 'U' }, [0]))
 }

@@ -1068,6 +1068,17 @@ test "a panning chord is accepted and reported once, even if there's nowhere to 
   })
 }
 
+test "a panning chord wakes a listener that's idle, with no other request" {
+  with_pan_keys(["--rows=1", "--columns=2", "--manual"], () => {
+    expect send("listener", frame('E', [])) == listening(0)
+    script([write(0, 1, braille("abcd"))])
+    wait(1s)
+    script([press([10]), each(release([10]), frame('A', []))])
+    expect send("listener", []) == chord(0, 0x400)
+    expect_view((0, 2), no_view)
+  })
+}
+
 test "a refused request neither spoils a panning chord nor repeats it" {
   with_pan_keys_and_six_words(() => {
     expect send("a", concat([press([10]), press([10]), press([2, 0]), release([9])]))

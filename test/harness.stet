@@ -34,10 +34,11 @@ pub fn Client.read_frame(edit self) -> List<u8> {
 }
 
 // Returns all that arrives until the server closes or resets the connection.
-pub fn Client.read_to_end(edit self) -> List<u8> {
-  while Net.read(@socket, edit @unread, 1 << 20) is :ok(_) {}
+pub fn Client.read_to_end(self) -> List<u8> {
+  var bytes = copy @unread
+  while Net.read(@socket, edit bytes, 1 << 20) is :ok(_) {}
 
-  replace(edit @unread, [])
+  bytes
 }
 
 pub fn Client.ask(edit self, request: [u8]) -> List<u8> {

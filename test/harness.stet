@@ -33,9 +33,10 @@ pub fn Client.read_frame(edit self) -> List<u8> {
   header + @read(header.be16(1) else panic("a header has a size"))
 }
 
-// Returns all that arrives until the server closes or resets the connection.
-pub fn Client.read_to_end(self) -> List<u8> {
-  var bytes = copy @unread
+// Returns all that arrives until the server closes or resets the connection. `early` is what has
+// already been read straight from the socket.
+pub fn Client.read_to_end(self, early: [u8] = []) -> List<u8> {
+  var bytes = concat([@unread, early])
   while Net.read(@socket, edit bytes, 1 << 20) is :ok(_) {}
 
   bytes

@@ -1,10 +1,11 @@
 // Checks that listeners who are behind at a shutdown get every chord. Those chords wait in the
 // system's buffers, which a simulation doesn't have.
 import exec
+import random
 import sockets { Sockets }
 import tasks
 import unix
-import ./harness { Client, Server, frame, start_server, taps }
+import ./harness { Client, Server, frame, start_server, taps, write }
 
 // Left to itself, the system may grow a client's buffer until the server has nothing left to send.
 fn new_client(server: Server) -> Client {
@@ -16,9 +17,11 @@ fn new_client(server: Server) -> Client {
   client
 }
 
-fn new_listener(server: Server) -> Client {
+fn new_listener(server: Server, first: Size? = none) -> Client {
   var listener = new_client(server)
-  if listener.ask(frame('E', [])) != frame('e', u64(0).be_bytes()) { panic("`E` was refused") }
+  number = u64(first else 0).be_bytes()
+  request = if first is none { frame('E', []) } else { frame('E', number) }
+  if listener.ask(request) != frame('e', number) { panic("`E` was refused") }
   listener
 }
 
@@ -48,9 +51,8 @@ fn shut_down(server: Server, signal: unix.SignalKind, limit: Duration, meanwhile
   if ending is not :exited(0) { panic("the server has to exit with 0 within {limit}") }
 }
 
-// Reads to the end. Replies are passed over, since a request may go unanswered.
-fn expect_chords(listener: Client, expected: [List<u8>], who: Str) {
-  bytes = listener.read_to_end()
+// Replies are passed over, since a request may go unanswered.
+fn expect_chords(bytes: [u8], expected: [List<u8>], who: Str) {
   var heard = 0, at = 0
   while bytes.be16(at + 1) is some(size) and bytes.slice(at, at + 3 + size) is some(notice) {
     if notice[0] is 'c' | 'l' {
@@ -67,7 +69,7 @@ fn expect_chords(listener: Client, expected: [List<u8>], who: Str) {
 fn ask_late(listener: Client, delay: Duration, kind: u8, expected: [List<u8>]) {
   _ = tasks.sleep(delay)
   listener.socket.add(frame(kind, [])) catch _ { panic("the request couldn't be sent") }
-  expect_chords(listener, expected, "a listener that sent {Char(kind)} after {delay}")
+  expect_chords(listener.read_to_end(), expected, "a listener that sent {Char(kind)} after {delay}")
 }
 
 fn check_late_status() {
@@ -98,9 +100,107 @@ fn check_listener_that_never_reads(count: Size, limit: Duration) {
   Net.close(listener.socket)
 }
 
+// ## Listeners of every kind
+
+type Action = send(List<u8>) | read_some | stop_sending
+
+// What a listener does from the signal on, and when. At `reads_at`, it reads to the end.
+data Plan { behind: Size, actions: List<(Duration, Action)>, reads_at: Duration }
+
+fn draw_request(edit rng: random.Rng) -> List<u8> {
+  requests: List<List<u8>> = [
+    frame('I', []),
+    frame('P', []),
+    frame('S', []),
+    frame('V', []),
+    frame('E', []),
+    frame('A', []),
+    frame('D', [0]),
+    frame('U', [0]),
+    frame('N', [1]),
+    frame('T', [0, 1]),
+    frame('R', [1]),
+    frame('F', [0, 0, 1]),
+    frame('L', [0, 0]),
+    frame('B', [0, 0, 1]),
+    frame('G', [0, 0, 0, 0, 0, 0, 0]),
+    write(0, 1, List.filled(4096, u8(1))),
+  ]
+  requests[rng.below(requests.size)].repeat([1, 1, 50][rng.below(3)])
+}
+
+fn draw_plan(edit rng: random.Rng, behind: Size) -> Plan {
+  var actions = List<(Duration, Action)>(), rest = List<u8>()
+  for at in [0s, 200ms, 1.4s, 2.1s, 2.4s, 2.7s] {
+    match rng.below(if at < 2s { 16 } else { 8 }) {
+      0 | 1 => actions.push((at, :send(replace(edit rest, []) + draw_request(edit rng))))
+      2 => {  // a request that's left unfinished for now
+        var bytes = rest + draw_request(edit rng)
+        rest = bytes.split_off(bytes.size - 1)
+        actions.push((at, :send(bytes)))
+      }
+      3 => actions.push((at, :read_some))
+      4 if rng.below(4) == 0 => return Plan {
+        behind,
+        actions: actions + [(at, :stop_sending)],
+        reads_at: 2.7s,
+      }
+      5 if rng.below(2) == 0 => return Plan { behind, actions, reads_at: at }
+      else => {}
+    }
+  }
+
+  Plan { behind, actions, reads_at: 2.7s }
+}
+
+// Returns all that the listener gets.
+fn follow(plan: Plan, listener: Client) -> List<u8> {
+  start = Clock.monotonic()
+  var bytes = List<u8>()
+  for (at, action) in plan.actions {
+    _ = tasks.sleep(start + at - Clock.monotonic())
+    match action {
+      // The server may have hung up, if the listener's system already has every chord.
+      :send(requests) => listener.socket.add(requests) catch _ {}
+      :read_some => _ = Net.read(listener.socket, edit bytes, 20_000)
+      :stop_sending => Net.shutdown(listener.socket)
+    }
+  }
+
+  _ = tasks.sleep(start + plan.reads_at - Clock.monotonic())
+  listener.read_to_end(bytes)
+}
+
+// The chords that a listener is behind by may fit in its own buffer, or in the server's socket, or
+// in neither. The first is as far behind as it's possible to be.
+fn check_drawn_listeners() {
+  server = start_server(["--rows=1", "--columns=128"])
+  chords = type_large_chords(server, 10_000)
+  var rng = random.new(1), plans: List<Plan> = [draw_plan(edit rng, 10_000)]
+  for behind in [0, 10, 100, 200, 400] {
+    for _ in 0..16 { plans.push(draw_plan(edit rng, behind)) }
+  }
+
+  for _ in 0..4 { plans.push(draw_plan(edit rng, 4000)) }
+
+  var listeners = List<Client>()
+  for plan in plans { listeners.push(new_listener(server, 10_000 - plan.behind)) }
+
+  shut_down(server, :term, 4s, () => {
+    // Until the shutdown has begun, a request could still end another chord.
+    while Net.connect("127.0.0.1", server.port) is :ok(_) { _ = tasks.sleep(1ms) }
+
+    received = tasks.map_index(plans.size, i => follow(plans[i], listeners[i]))
+    for i, plan in plans {
+      expect_chords(received[i], chords.last_items(plan.behind), "listener {i}")
+    }
+  })
+}
+
 fn main() {
   check_listener_that_never_reads(0, 500ms)
   check_listener_that_never_reads(10_000, 4s)
   check_late_status()
   check_late_view()
+  check_drawn_listeners()
 }

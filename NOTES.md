@@ -7,7 +7,7 @@ There are none.
 1. A cursor key takes me to the character above it, even after the text has been reflowed, and wherever the view is.
 2. The rows nearest my finger are refreshed first.
 3. An old update never replaces a newer one, even if it arrives late or my finger held it up.
-4. Each chord that I type is reported exactly once.
+4. Each chord that I type is reported exactly once, even if the listener sends requests while the server shuts down.
 5. The display never moves more pins at once than its power allows.
 6. A pin under my finger stays down without holding up the others, and rises once I let go.
 7. Reflowed text is never put on a failed cell, and from the view onward no character is skipped, repeated or out of order.
@@ -73,4 +73,5 @@ Here a character is any pattern but a blank.
 - A connection that's silent for 60 seconds is closed, unless it's listening for chords and between frames.
 - One whose buffers stay full for 60 seconds is reset, even if it's listening. So a caller has to read its replies while it sends a script of several megabytes.
 - A listener gets every chord that has ended before the reply to its next request.
-- At a shutdown, a listener is sent every chord that has ended, if it reads them within about 3 seconds.
+- At a shutdown, a listener gets every chord that has ended, if it reads them within 3 seconds of the signal, whatever valid requests it sends. Those may go unanswered, and a reset may follow the last chord.
+- The server exits within 4 seconds of SIGTERM or SIGINT. It exits at once if no caller has anything left to receive, which includes the reply to a frame that it has begun to send.

@@ -113,8 +113,8 @@ The proofs are about calls that return, so they don't rule out a panic. Indexes,
 - How long panning back takes.
 - That one `T` gives the same pins as that many single ticks.
 - The timer's pace, and that it wakes for any request that lets a pin move.
-- Keeping a listener's place between batches, waking it for a new chord, and sending it the last ones at a shutdown.
+- Keeping a listener's place between batches, waking it for a new chord, and sending it the last ones at a shutdown, whatever it sends meanwhile.
 - The options, including that `--pan-keys` is what gives the display its panning keys.
 - Timeouts, shutdown, and clients taking turns.
 
-Random scripts of every command are compared with a slow model (src/slow_model.tests), both on the device and byte for byte through the server, with panning keys and without. Other tests pan through random text on damaged displays, or have several callers act at once, and test/run.stet runs the largest sizes through the built program.
+Random scripts of every command are compared with a slow model (src/slow_model.tests), both on the device and byte for byte through the server, with panning keys and without. Other tests pan through random text on damaged displays, or have several callers act at once, and the scripts in test/ run the built program, for the largest sizes, for callers that close early and for shutdowns.

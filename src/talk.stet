@@ -5,8 +5,13 @@ import ./device
 import ./protocol { Reply, Request }
 import ./refusal { Refusal }
 
+const shutdown_timeout = 4s
+
 pub const options: listener.Options = listener.Options {
-  shutdown_timeout: 4s,
+  shutdown_timeout,
+  // A request to a closed socket resets it, which discards the chords that are still on their way.
+  // So the socket stays open until its client has them all, or the shutdown's time is up.
+  close_wait: shutdown_timeout,
   files_per_connection: 0,
   limits: tasks.Limits { cpu: :per_slice(10s), memory: 8 << 20 },
 }

@@ -1,5 +1,6 @@
 // These tests run the real main on a simulated network and clock. They spell out the protocol's
 // bytes, and share no code with the server's own encoder.
+import codec
 import random
 import tasks
 import server/scenarios { checkpoint, close, send_sigterm, wait, write_bytes, write_bytes_until }
@@ -133,6 +134,21 @@ test "a frame that's malformed or too large closes the connection" {
     reply = write_bytes("a", bad + write(0, 5, []), 1s)
     expect reply.bytes() == malformed and reply.is_closed()
     expect send("b", write(0, 1, List.filled(4096, u8(1)))) == done
+  })
+}
+
+fn from_hex(text: Str) -> List<u8> { codec.from_hex(text.replace(" ", "")) else panic("not hex") }
+
+// Each of these has STUN's magic number, 21 12 a4 42, where a STUN message would.
+test "a first request is answered even if it looks like STUN" {
+  with_display(() => {
+    expect send("a", from_hex("57 00 06 00 21 12 a4 42 01")) == done
+    expect send("b", from_hex("47 00 07 00 00 01 21 12 a4 42")) == done
+    expect send("c", from_hex("57 00 07 01 00 00 21 12 a4 42")) == done
+    expect send("d", from_hex("45 00 08 00 21 12 a4 42 00 00 00")) == out_of_range
+    status = send("e", frame('S', []))
+    expect status.be32(11) == 554_869_826 and status.be32(15) == 8466
+    expect_view((0, 1), no_view)
   })
 }
 

@@ -18,6 +18,8 @@ There are none.
 12. A panning chord takes me just where one `N` would.
 13. No other chord moves the view.
 14. Without `--pan-keys`, keys never change the display, and keys 9 and 10 are like any other.
+15. A valid request is answered the same way, first on its connection or not.
+16. Nothing that follows an invalid frame on a connection is carried out.
 
 ## Other rules
 **Updates**
@@ -70,6 +72,7 @@ Here a character is any pattern but a blank.
 - "Exactly once" covers a dropped connection, but not a restart. A listener says which number to start from, and all eight bytes of that number count.
 
 **Connections**
+- A web page can't drive the display. A connection that opens with HTTP, TLS or STUN, or with any byte but a capital letter, gets code 1 and is closed at once, with no wait for a whole frame.
 - A connection that's silent for 60 seconds is closed, unless it's listening for chords and between frames.
 - One whose buffers stay full for 60 seconds is reset, even if it's listening. So a caller has to read its replies while it sends a script of several megabytes.
 - A listener gets every chord that has ended before the reply to its next request.

@@ -106,7 +106,8 @@ These rules are proved of what the display does with a request once it has been 
 The proofs are about calls that return, so they don't rule out a panic. Indexes, arithmetic, `require` lines and the sizes of a frame's fields are checked at run time.
 
 ## What's only tested
-- That a valid frame is read at all, and as the right request, with its row, cell, key, direction or patterns.
+- That a valid frame is read at all, and as the right request, with its row, cell, key, direction or patterns, whether or not it's the first on its connection.
+- That a connection from a web page is closed, and changes nothing.
 - That each request is carried out just once and gets its reply, with `o` only for a change that was made, and the right code for a refusal.
 - What's carried out when a caller closes its connection, or just its sending side.
 - The answers to `I`, `P`, `S` and `V`, including the counts. `V` asks the same proved function as `N` does.

@@ -52,6 +52,10 @@ pub data Status {
 
 pub data Frame { kind: u8, payload: [u8] }
 
+// A web page can have a browser send TLS, STUN or HTTP to this port. The first two fail this test,
+// with no wait for the rest of a frame. In HTTP, the next two characters make too large a size.
+pub fn could_begin_request(byte: u8) -> Bool { byte is 'A'..='Z' }
+
 // Returns the frame that the input starts with, or none if some of it has yet to arrive.
 pub fn first_frame(input: [u8]) -> Frame? fails Refusal {
   size = Int(try input.be16(1))
@@ -60,6 +64,9 @@ pub fn first_frame(input: [u8]) -> Frame? fails Refusal {
 }
 
 pub fn decode(frame: Frame) -> Request fails Refusal {
+  // The test of a connection's first byte turns no valid frame away.
+  claim if succeeds { could_begin_request(frame.kind) }
+
   // A number is taken whole.
   claim if succeeds {
     match result {

@@ -12,6 +12,9 @@ pub const options: listener.Options = listener.Options {
   // A request to a closed socket resets it, which discards the chords that are still on their way.
   // So the socket stays open until its client has them all, or the shutdown's time is up.
   close_wait: shutdown_timeout,
+  // The library's own check for web pages takes some valid frames for STUN. `answer_requests` keeps
+  // them out instead.
+  http: true,
   files_per_connection: 0,
   limits: tasks.Limits { cpu: :per_slice(10s), memory: 8 << 20 },
 }
@@ -28,6 +31,11 @@ pub fn handle_connection(edit connection: listener.Connection) fails listener.En
 
 fn answer_requests(edit connection: listener.Connection, edit place: Size?)
     fails listener.EndReason {
+  connection.mark_idle()
+  if not protocol.could_begin_request(connection.peek(1)[0]) {
+    return connection.send(protocol.encode(:refused(:malformed)))
+  }
+
   loop {
     if edit place is some(number) { send_chords(edit connection, edit number) }
     connection.mark_idle()  // A shutdown doesn't wait for a connection that is between requests.

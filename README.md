@@ -50,7 +50,7 @@ A refused request changes nothing, and gets an `x` with a code:
 
 | Code | Reason |
 |-|-|
-| 1 | The frame isn't one of those above. The connection is then closed |
+| 1 | The frame isn't one of those above. The connection is then closed, and nothing that follows is carried out |
 | 2 | There's no such row or cell, the offset is over 4,095, or the chord's number is in the future |
 | 3 | The row already has that revision, or a higher one. For `G`, it has any other revision |
 | 4 | `T` needs `--manual` |
@@ -102,6 +102,7 @@ These rules are proved of what the display does with a request once it has been 
 - **Listeners.** `e` gives the number that a listener asked for, or else the next. Each batch of chords that it's sent has them once each and in order, as they were recorded, in the bytes given above. It only loses chords if it's more than 10,000 behind, and is then told how many. That each batch is sent, and starts where `e` or the last batch left off, is only tested. So "each chord is reported exactly once" is only partly proved.
 - **No number is cut short.** Every byte counts in the revisions of `W`, `G` and `s`, the offset of `G`, the chord's number of `E` and `e`, and the count of `T`.
 - **Refusals.** Once it has been read, `E` or a request that changes the display or its keys is only refused for a reason in the table above. A change that isn't refused is made.
+- **Invalid frames.** Once a frame has been found invalid, nothing more from its connection changes the display or its keys. Finding it invalid is only tested.
 
 The proofs are about calls that return, so they don't rule out a panic. Indexes, arithmetic, `require` lines and the sizes of a frame's fields are checked at run time.
 

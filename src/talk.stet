@@ -20,6 +20,13 @@ pub const options: listener.Options = listener.Options {
 }
 
 pub fn handle_connection(edit connection: listener.Connection) fails listener.EndReason {
+  // Nothing that follows an invalid frame is carried out.
+  claim before device.carry_out(_) {
+    not protocol.first_frame failed _
+      and not protocol.decode failed _
+      and protocol.could_begin_request returned true
+  }
+
   var place: Size? = none  // the number of the next chord to send, once the client is listening
   answer_requests(edit connection, edit place) catch :draining {
     // A chord may have ended just before the shutdown, and a listener can't come back for it.

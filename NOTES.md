@@ -1,7 +1,7 @@
 # Notes
 
 ## Open questions about the spec
-There are none.
+- Should a shutdown wait for a caller that's halfway through a frame? It does, for up to about 3.5 seconds, since that caller still has a reply to receive.
 
 ## Rules that must always hold
 1. A cursor key takes me to the character above it, even after the text has been reflowed, and wherever the view is.
@@ -74,7 +74,7 @@ Here a character is any pattern but a blank.
 **Connections**
 - A web page can't drive the display. A connection that opens with HTTP, TLS or STUN, or with any byte but a capital letter, gets code 1 and is closed at once, with no wait for a whole frame.
 - A connection that's silent for 60 seconds is closed, unless it's listening for chords and between frames.
-- One whose buffers stay full for 60 seconds is reset, even if it's listening. So a caller has to read its replies while it sends a script of several megabytes.
+- One whose buffers stay full for 60 seconds is reset, even if it's listening. So a caller has to read its replies while it sends a script of several megabytes, at a shutdown too.
 - A listener gets every chord that has ended before the reply to its next request.
 - At a shutdown, a listener gets every chord that has ended, if it reads them within 3 seconds of the signal, whatever valid requests it sends. Those may go unanswered, and a reset may follow the last chord.
 - The server exits within 4 seconds of SIGTERM or SIGINT. It exits at once if no caller has anything left to receive, which includes the reply to a frame that it has begun to send.

@@ -1,13 +1,17 @@
-// These tests run the real main on a simulated network and clock. They spell out the protocol's
-// bytes, and share no code with the server's own encoder.
-import codec
+// These tests run the real main on a simulated network and clock.
 import random
 import tasks
 import server/scenarios { checkpoint, close, send_sigterm, wait, write_bytes, write_bytes_until }
 import ./display { CursorRequest }
 import ./keyboard { KeyId }
-import ./protocol { Command, Status }
+import ./protocol { Command }
 import ./slow_model { Model, height, pins_per_tick, width }
+import ./scenes/wire {
+  back, braille, break_cell, changing, chord, done, failed, finger, forward, frame, from_hex, go_to,
+  key_already_down, key_not_down, lift, listen_from, listening, malformed, no_view, not_manual,
+  nowhere, nowhere_to_pan, out_of_range, press, reflow, release, repair_cell, settled,
+  shutting_down, source, status_frame, superseded, tick, too_many_keys, view_frame, write,
+}
 
 with scenarios
 
@@ -24,50 +28,7 @@ fn with_timed_display(scenario: fn()) {
 // Sends bytes on the named connection, which stays open, and returns what arrives.
 fn send(connection: Str, bytes: [u8]) -> List<u8> { write_bytes(connection, bytes, 200ms).bytes() }
 
-fn frame(kind: u8, payload: [u8]) -> List<u8> {
-  concat([[kind], u16(payload.size).be_bytes(), payload])
-}
-
-fn write(row: u8, revision: u32, patterns: [u8]) -> List<u8> {
-  frame('W', concat([[row], revision.be_bytes(), patterns]))
-}
-
-fn tick(count: u16) -> List<u8> { frame('T', count.be_bytes()) }
-
-fn finger(row: u8, column: u8, pressed_pins: u8) -> List<u8> {
-  frame('F', [row, column, pressed_pins])
-}
-
-fn lift(row: u8, column: u8) -> List<u8> { frame('L', [row, column]) }
-
-fn break_cell(row: u8, column: u8) -> List<u8> { frame('B', [row, column, 1]) }
-
-fn repair_cell(row: u8, column: u8) -> List<u8> { frame('B', [row, column, 0]) }
-
-fn reflow(is_on: Bool) -> List<u8> {
-  frame('R', [if is_on { 1 } else { 0 }])
-}
-
-fn forward() -> List<u8> { frame('N', [1]) }
-
-fn back() -> List<u8> { frame('N', [0]) }
-
-fn go_to(row: u8, offset: u16, revision: u32) -> List<u8> {
-  frame('G', concat([[row], offset.be_bytes(), revision.be_bytes()]))
-}
-
 fn hidden_characters() -> u32? { send("script", frame('S', [])).be32(7) }
-
-const no_view: (Size, Size) = (255, 0)
-
-fn view_frame(present: (Size, Size), ahead: (Size, Size)) -> List<u8> {
-  frame('v', concat([
-    [u8(present.0)],
-    u16(present.1).be_bytes(),
-    [u8(ahead.0)],
-    u16(ahead.1).be_bytes(),
-  ]))
-}
 
 fn expect_view(present: (Size, Size), ahead: (Size, Size)) {
   expect send("script", frame('V', [])) == view_frame(present, ahead)
@@ -92,17 +53,6 @@ fn pins() -> List<Text> {
       .join("")
   )
 }
-
-const done = "o\0\0"
-const malformed = "x\0\x01\x01"
-const out_of_range = "x\0\x01\x02"
-const superseded = "x\0\x01\x03"
-const not_manual = "x\0\x01\x04"
-const key_already_down = "x\0\x01\x05"
-const key_not_down = "x\0\x01\x06"
-const too_many_keys = "x\0\x01\x07"
-const shutting_down = "x\0\x01\x08"
-const nowhere_to_pan = "x\0\x01\x09"
 
 // ## Frames and connections
 
@@ -136,8 +86,6 @@ test "a frame that's malformed or too large closes the connection" {
     expect send("b", write(0, 1, List.filled(4096, u8(1)))) == done
   })
 }
-
-fn from_hex(text: Str) -> List<u8> { codec.from_hex(text.replace(" ", "")) else panic("not hex") }
 
 // Each of these has STUN's magic number, 21 12 a4 42, where a STUN message would.
 test "a first request is answered even if it looks like STUN" {
@@ -462,18 +410,6 @@ test "the timer wakes when a repair or reflowing lets a pin move" {
 
 // ## Chords
 
-fn press(key: [u8]) -> List<u8> { frame('D', key) }
-
-fn release(key: [u8]) -> List<u8> { frame('U', key) }
-
-fn listen_from(number: u64) -> List<u8> { frame('E', number.be_bytes()) }
-
-fn listening(number: u64) -> List<u8> { frame('e', number.be_bytes()) }
-
-fn chord(number: u64, keys: u16, cursors: [u8] = []) -> List<u8> {
-  frame('c', concat([number.be_bytes(), keys.be_bytes(), cursors]))
-}
-
 test "a chord reaches each listener once, when its last key comes up" {
   with_display(() => {
     for name in ["a", "b"] { expect send(name, frame('E', [])) == listening(0) }
@@ -697,15 +633,6 @@ test "during a shutdown, commands are refused and queries are answered" {
 
 // ## Cursor keys
 
-const settled = 0
-const changing = 1
-const failed = 2
-const nowhere: List<u8> = [255, 0, 0, 0, 0, 0, 0]
-
-fn source(row: u8, offset: u16, revision: u32) -> List<u8> {
-  concat([[row], offset.be_bytes(), revision.be_bytes()])
-}
-
 // Taps a cursor key, and returns the condition and the source position that are reported.
 fn tap(row: u8, column: u8) -> (u8, List<u8>) {
   _ = send("listener", frame('E', []))
@@ -772,15 +699,6 @@ fn with_size(rows: Int, columns: Int, scenario: fn()) {
 }
 
 fn with_four_rows(scenario: fn()) { with_size(4, 8, scenario) }
-
-// The braille for a blank, and for the letters from a to z.
-fn braille(text: Str) -> List<u8> {
-  patterns: [u8; 27] = [
-    0, 1, 3, 9, 25, 17, 11, 27, 19, 10, 26, 5, 7, 13, 29, 21, 15, 31, 23, 14, 30, 37, 39, 58, 45,
-    61, 53,
-  ]
-  text.bytes.map(letter => if letter == ' ' { 0 } else { patterns[letter - 'a' + 1] })
-}
 
 // Ticks until no pin waits, and then checks what the rows show.
 fn expect_shown(rows: [Str], hidden: u32) {
@@ -1219,15 +1137,6 @@ fn command_frame(command: Command) -> List<u8> {
     :release(key) => release(key_bytes(key))
     :release_all => frame('A', [])
   }
-}
-
-fn status_frame(status: Status) -> List<u8> {
-  counts = concat([
-    u16(status.moving_pins).be_bytes(),
-    u16(status.held_pins).be_bytes(),
-    u32(status.hidden_characters).be_bytes(),
-  ])
-  frame('s', counts + status.revisions.flat_map(revision => concat([revision.be_bytes()])))
 }
 
 fn cursor_bytes(request: CursorRequest) -> List<u8> {

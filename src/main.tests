@@ -6,6 +6,10 @@ import ./display { CursorRequest }
 import ./keyboard { KeyId }
 import ./protocol { Command }
 import ./slow_model { Model, height, pins_per_tick, width }
+import ./scenes/harness {
+  cursor_request, expect_view, script, send, small_display, tap_key, timed_display, two_rows,
+  with_server, write_six_words,
+}
 import ./scenes/wire {
   back, braille, break_cell, changing, chord, done, failed, finger, forward, frame, from_hex, go_to,
   key_already_down, key_not_down, lift, listen_from, listening, malformed, no_view, not_manual,
@@ -15,29 +19,7 @@ import ./scenes/wire {
 
 with scenarios
 
-const small_display: List<Str> = ["--port=8090", "--rows=3", "--columns=6", "--power=4"]
-
-fn with_display(scenario: fn()) {
-  scenarios.run(main, settings: small_display + ["--manual"], scenario)
-}
-
-fn with_timed_display(scenario: fn()) {
-  scenarios.run(main, settings: small_display + ["--tick=10s"], scenario)
-}
-
-// Sends bytes on the named connection, which stays open, and returns what arrives.
-fn send(connection: Str, bytes: [u8]) -> List<u8> { write_bytes(connection, bytes, 200ms).bytes() }
-
 fn hidden_characters() -> u32? { send("script", frame('S', [])).be32(7) }
-
-fn expect_view(present: (Size, Size), ahead: (Size, Size)) {
-  expect send("script", frame('V', [])) == view_frame(present, ahead)
-}
-
-// Sends commands that all have to succeed.
-fn script(commands: [List<u8>]) {
-  expect send("script", commands.join([])) == done.repeat(commands.size)
-}
 
 // The pins that are up, as a line of Unicode braille for each row, with _ for a blank cell.
 fn pins() -> List<Text> {
@@ -57,7 +39,7 @@ fn pins() -> List<Text> {
 // ## Frames and connections
 
 test "frames may arrive in pieces, or several at once" {
-  with_display(() => {
+  with_server(small_display, () => {
     bytes = write(0, 1, [1, 2]) + write(3, 1, [])
     cut = each(1..10)
     expect send("a", bytes[..cut]).is_empty()
@@ -66,7 +48,7 @@ test "frames may arrive in pieces, or several at once" {
 }
 
 test "a frame that's malformed or too large closes the connection" {
-  with_display(() => {
+  with_server(small_display, () => {
     bad = each(
       frame('?', []),
       frame('W', [0, 0]),
@@ -89,7 +71,7 @@ test "a frame that's malformed or too large closes the connection" {
 
 // Each of these has STUN's magic number, 21 12 a4 42, where a STUN message would.
 test "a first request is answered even if it looks like STUN" {
-  with_display(() => {
+  with_server(small_display, () => {
     expect send("a", from_hex("57 00 06 00 21 12 a4 42 01")) == done
     expect send("b", from_hex("47 00 07 00 00 01 21 12 a4 42")) == done
     expect send("c", from_hex("57 00 07 01 00 00 21 12 a4 42")) == done
@@ -130,7 +112,7 @@ fn valid_frame(edit rng: random.Rng, noise: [u8]) -> List<u8> {
 }
 
 test "a valid frame gets the same answer whether or not it's its connection's first" (seed: u64) {
-  with_display(() => {
+  with_server(small_display, () => {
     var rng = random.new(seed), requests = List<List<u8>>()
     for opening in browser_openings() {
       // The payload has the rest of the opening in its usual place, or all of it a little later.
@@ -160,7 +142,7 @@ test "a valid frame gets the same answer whether or not it's its connection's fi
 }
 
 test "a connection that opens as a browser's would is closed at once, and changes nothing" {
-  with_display(() => {
+  with_server(small_display, () => {
     for opening in browser_openings() {
       // Enough follows to fill out any frame that the opening could be taken to begin.
       for count in [0, 1, 300] {
@@ -177,7 +159,7 @@ test "a connection that opens as a browser's would is closed at once, and change
 }
 
 test "a frame that's cut off by a close is dropped, and those before it are carried out" {
-  with_display(() => {
+  with_server(small_display, () => {
     writes = List.filled_by(3, row => write(u8(row), 1, [1, 1]))
     sent = each(1..=30)
     whole = sent / writes[0].size
@@ -189,7 +171,7 @@ test "a frame that's cut off by a close is dropped, and those before it are carr
 }
 
 test "a shutdown doesn't wait for an idle client, a listener or the timer" {
-  with_timed_display(() => {
+  with_server(timed_display, () => {
     expect send("a", write(0, 1, [each(0, 0xff)])) == done
     expect send("b", listen_from(0)) == listening(0)
     since = checkpoint()
@@ -203,7 +185,7 @@ test "a shutdown doesn't wait for an idle client, a listener or the timer" {
 // ## Updates
 
 test "each row takes only a higher revision, whoever sends it" {
-  with_display(() => {
+  with_server(small_display, () => {
     expect send("a", write(0, 5, [1])) == done
     expect send("b", write(0, 4, [2])) == superseded
     expect send("b", write(0, 5, [2])) == superseded
@@ -213,19 +195,19 @@ test "each row takes only a higher revision, whoever sends it" {
 }
 
 test "all four bytes of a revision count" {
-  scenarios.run(main, settings: ["--port=8090", "--rows=1", "--columns=4", "--manual"], () => {
+  with_server("--rows=1 --columns=4 --manual", () => {
     script([write(0, 65_535, braille("a")), write(0, 65_536, braille("b"))])
     script([write(0, 4_294_967_295, braille("c"))])
     expect send("a", write(0, 2_147_483_648, braille("d"))) == superseded
     expect send("a", frame('S', []))[11..] == [0xff, 0xff, 0xff, 0xff]
     script([tick(1)])
     expect send("a", frame('P', [])) == frame('p', braille("c   "))
-    expect tap(0, 0) == (settled, source(0, 0, 4_294_967_295))
+    expect cursor_request(0, 0) == (settled, source(0, 0, 4_294_967_295))
   })
 }
 
 test "an update that's overtaken halfway never comes back" {
-  with_display(() => {
+  with_server(small_display, () => {
     script([write(0, 1, [0xff, 0xff, 0xff]), tick(3)])
     expect pins()[0] == "⣿⠏____"
     script([write(0, 3, [1])])
@@ -238,7 +220,7 @@ test "an update that's overtaken halfway never comes back" {
 }
 
 test "the newest update wins when callers write at once" {
-  with_display(() => {
+  with_server(small_display, () => {
     replies = simulate(
       only: [],
       () => tasks.map_index(3, i => send("client-{i}", write(0, u32(i + 1), [u8(i + 1)]))),
@@ -252,11 +234,11 @@ test "the newest update wins when callers write at once" {
 // ## Power
 
 test "the display reports its size and power" {
-  with_display(() => { expect send("a", frame('I', [])) == frame('i', [3, 6, 0, 4]) })
+  with_server(small_display, () => { expect send("a", frame('I', [])) == frame('i', [3, 6, 0, 4]) })
 }
 
 test "pins rise a few at a time, and the display reports the ones that really have" {
-  with_display(() => {
+  with_server(small_display, () => {
     script([write(0, 1, [0x3f]), write(2, 7, [0, 0x07])])
     expect pins() == ["______", "______", "______"]
     script([tick(1)])
@@ -272,14 +254,14 @@ test "pins rise a few at a time, and the display reports the ones that really ha
 }
 
 test "a count of ticks is taken whole" {
-  scenarios.run(main, settings: ["--port=8090", "--manual", "--power=1"], () => {
+  with_server("--manual --power=1", () => {
     script([write(0, 1, List.filled(40, u8(0xff))), tick(300)])
     expect send("a", frame('S', [])).be16(3) == 20
   })
 }
 
 test "the timer moves pins at a steady rate, and saves up no power while it rests" {
-  with_timed_display(() => {
+  with_server(timed_display, () => {
     wait(35s)
     script([write(0, 1, [0xff, 0xff])])
     expect send("a", tick(1)) == not_manual
@@ -292,7 +274,7 @@ test "the timer moves pins at a steady rate, and saves up no power while it rest
 }
 
 test "busy callers neither hurry the timer nor hold it up" {
-  with_timed_display(() => {
+  with_server(timed_display, () => {
     start = checkpoint()
     script([write(0, 1, [0xff, 0xff, 0xff])])
     for round in 1..=12 {
@@ -306,7 +288,7 @@ test "busy callers neither hurry the timer nor hold it up" {
 }
 
 test "by default there are 9 rows of 40 cells, and 8 pins move every 10 ms" {
-  scenarios.run(main, settings: ["--port=8090"], () => {
+  with_server("", () => {
     expect send("a", frame('I', [])) == frame('i', [9, 40, 0, 8])
     start = checkpoint()
     expect send("a", write(0, 1, List.filled(40, u8(0xff)))) == done
@@ -325,7 +307,7 @@ fn fill_each_row() {
 }
 
 test "the refresh starts at the finger, and follows it when it moves" {
-  with_display(() => {
+  with_server(small_display, () => {
     fill_each_row()
     script([finger(2, 5, 0), tick(3)])
     expect pins() == ["______", "⠏_____", "⣿_____"]
@@ -335,7 +317,7 @@ test "the refresh starts at the finger, and follows it when it moves" {
 }
 
 test "with two fingers, both of their rows come first, and the upper wins the tie" {
-  with_display(() => {
+  with_server(small_display, () => {
     fill_each_row()
     script([finger(2, 0, 0), finger(0, 0, 0), tick(3)])
     expect pins() == ["⣿_____", "______", "⠏_____"]
@@ -343,7 +325,7 @@ test "with two fingers, both of their rows come first, and the upper wins the ti
 }
 
 test "held pins don't hold up the rest, and are retried with the newest text" {
-  with_display(() => {
+  with_server(small_display, () => {
     fill_each_row()
     script([finger(0, 0, 0xff), tick(4)])
     expect pins() == ["______", "⣿_____", "⣿_____"]
@@ -354,7 +336,7 @@ test "held pins don't hold up the rest, and are retried with the newest text" {
 }
 
 test "the timer retries a held pin however long it was held" {
-  with_timed_display(() => {
+  with_server(timed_display, () => {
     script([finger(0, 0, 1), write(0, 1, [3])])
     wait(50s)
     expect pins()[0] == "⠂_____"
@@ -365,7 +347,7 @@ test "the timer retries a held pin however long it was held" {
 }
 
 test "a finger has to be on the display" {
-  with_display(() => {
+  with_server(small_display, () => {
     expect send("a", each(finger(3, 0, 0), finger(0, 6, 0), lift(255, 255))) == out_of_range
   })
 }
@@ -373,7 +355,7 @@ test "a finger has to be on the display" {
 // ## Failed cells
 
 test "a failed cell sticks and hides its character, until it's repaired" {
-  with_display(() => {
+  with_server(small_display, () => {
     script([write(0, 1, [1, 1, 1]), tick(1), break_cell(0, 1)])
     script([write(0, 2, [3, 3, 3, 0, 0, 0, 0, 3]), tick(9)])
     expect pins()[0] == "⠃⠁⠃___" and hidden_characters() == 2
@@ -384,7 +366,7 @@ test "a failed cell sticks and hides its character, until it's repaired" {
 }
 
 test "text is reflowed whenever a cell fails or is repaired, or reflowing is switched" {
-  with_display(() => {
+  with_server(small_display, () => {
     script([reflow(true), write(0, 1, [1, 0, 9, 1, 3]), break_cell(0, 3), tick(9)])
     expect pins() == ["⠁_____", "⠉⠁⠃___", "______"] and hidden_characters() == 0
     script([reflow(false), tick(9)])
@@ -397,7 +379,7 @@ test "text is reflowed whenever a cell fails or is repaired, or reflowing is swi
 }
 
 test "the timer wakes when a repair or reflowing lets a pin move" {
-  scenarios.run(main, settings: ["--port=8090", "--rows=1", "--columns=4"], () => {
+  with_server("--rows=1 --columns=4", () => {
     (command, expected) = each((repair_cell(0, 0), "a   "), (reflow(true), " a  "))
     script([break_cell(0, 0), write(0, 1, braille("a"))])
     wait(300ms)
@@ -411,7 +393,7 @@ test "the timer wakes when a repair or reflowing lets a pin move" {
 // ## Chords
 
 test "a chord reaches each listener once, when its last key comes up" {
-  with_display(() => {
+  with_server(small_display, () => {
     for name in ["a", "b"] { expect send(name, frame('E', [])) == listening(0) }
 
     script([press([0]), press([8]), release([0])])
@@ -423,21 +405,21 @@ test "a chord reaches each listener once, when its last key comes up" {
     wait(5m)
     expect write_bytes("script", [], 1s).is_closed()
     close("script")
-    script([press([1]), release([1])])
+    tap_key([1])
     expect send("a", []) == chord(1, 2)
   })
 }
 
 test "a repeated press or release makes no second chord" {
-  with_display(() => {
+  with_server(small_display, () => {
     expect send("a", concat([listen_from(0), press([0]), press([0]), release([0]), release([0])]))
       == concat([listening(0), done, key_already_down, done, chord(0, 1), key_not_down])
   })
 }
 
 test "a listener that reconnects carries on from the number that it asks for" {
-  with_display(() => {
-    script([press([0]), release([0])])
+  with_server(small_display, () => {
+    tap_key([0])
     expect send("a", listen_from(0)) == listening(0) + chord(0, 1)
     close("a")
     script([press([1]), release([1]), press([2]), release([2])])
@@ -448,8 +430,8 @@ test "a listener that reconnects carries on from the number that it asks for" {
 }
 
 test "a chord's number is taken whole" {
-  with_display(() => {
-    for _ in 0..300 { script([press([0]), release([0])]) }
+  with_server(small_display, () => {
+    for _ in 0..300 { tap_key([0]) }
 
     expect send("a", listen_from(298)) == concat([listening(298), chord(298, 1), chord(299, 1)])
     expect send("b", listen_from(4_294_967_296)) == out_of_range
@@ -457,20 +439,20 @@ test "a chord's number is taken whole" {
 }
 
 test "a listener that's halfway through a frame still gets chords" {
-  with_display(() => {
+  with_server(small_display, () => {
     expect send("a", concat([listen_from(0), "T\0"])) == listening(0)
-    script([press([0]), release([0])])
+    tap_key([0])
     expect send("a", []) == chord(0, 1)
     expect send("a", [2, 0, 1]) == done
   })
 }
 
 test "a listener that stops halfway through a frame is closed, even while chords come" {
-  with_display(() => {
+  with_server(small_display, () => {
     expect send("a", concat([listen_from(0), "T\0"])) == listening(0)
     for _ in 0..2 {
       wait(25s)
-      script([press([0]), release([0])])
+      tap_key([0])
     }
 
     before = write_bytes("a", [], 200ms)
@@ -481,7 +463,7 @@ test "a listener that stops halfway through a frame is closed, even while chords
 }
 
 test "a listener that stops reading is dropped, and can come back for the rest" {
-  with_display(() => {
+  with_server(small_display, () => {
     count = 6000  // enough to fill the connection
     expect send("a", listen_from(0)) == listening(0)
     for _ in 0..6 {
@@ -500,7 +482,7 @@ test "a listener that stops reading is dropped, and can come back for the rest" 
 }
 
 test "keys that a lost script left down can all be released" {
-  with_display(() => {
+  with_server(small_display, () => {
     script([press([0]), press([1])])
     close("script")
     script([frame('A', []), frame('A', [])])
@@ -509,7 +491,7 @@ test "keys that a lost script left down can all be released" {
 }
 
 test "callers that release a chord's keys at once end it once" {
-  with_display(() => {
+  with_server(small_display, () => {
     expect send("a", listen_from(0)) == listening(0)
     script([press([0]), press([1])])
     replies =
@@ -520,7 +502,7 @@ test "callers that release a chord's keys at once end it once" {
 }
 
 test "listeners that join while chords are being typed get each one once" {
-  with_display(() => {
+  with_server(small_display, () => {
     received = simulate(only: [], () => tasks.map_index(3, i => {
       typing = press([0]) + release([0])
       send("client-{i}", if i == 0 { typing + typing + typing } else { listen_from(0) })
@@ -533,12 +515,12 @@ test "listeners that join while chords are being typed get each one once" {
 }
 
 test "asking to listen again repeats no chord, and a refusal doesn't stop them" {
-  with_display(() => {
+  with_server(small_display, () => {
     expect send("a", listen_from(0)) == listening(0)
-    script([press([0]), release([0])])
+    tap_key([0])
     expect send("a", frame('E', [])) == chord(0, 1) + listening(1)
     expect send("a", listen_from(2)) == out_of_range
-    script([press([1]), release([1])])
+    tap_key([1])
     expect send("a", []) == chord(1, 2)
   })
 }
@@ -556,7 +538,7 @@ fn frames_until_closed(connection: Str, requests: [u8]) -> List<List<u8>> {
 }
 
 test "a shutdown in the middle of a script loses no chord that it accepted" {
-  with_display(() => {
+  with_server(small_display, () => {
     expect send("listener", listen_from(0)) == listening(0)
     (replies, heard, _) = tasks.all(
       () => frames_until_closed("typist", concat([press([0]), release([0])]).repeat(3)),
@@ -574,7 +556,7 @@ test "a shutdown in the middle of a script loses no chord that it accepted" {
 // before the one at `pause_at`, so often that the server may have to wait for it to read the
 // replies.
 fn type_during_shutdown(by_release_all: [Bool], pause_at: Int?, delay: Duration) {
-  with_display(() => {
+  with_server(small_display, () => {
     for name in ["typist", "listener"] { expect send(name, listen_from(0)) == listening(0) }
 
     half_a_frame = each("", "T\0")
@@ -620,7 +602,7 @@ test "a chord that ends just before a shutdown is still sent" {
 }
 
 test "during a shutdown, commands are refused and queries are answered" {
-  with_display(() => {
+  with_server(small_display, () => {
     expect send("a", press([0])) == done
     (replies, _) = tasks.all(
       () => frames_until_closed("a", concat([release([0]), write(0, 1, [1]), frame('I', [])])),
@@ -633,44 +615,35 @@ test "during a shutdown, commands are refused and queries are answered" {
 
 // ## Cursor keys
 
-// Taps a cursor key, and returns the condition and the source position that are reported.
-fn tap(row: u8, column: u8) -> (u8, List<u8>) {
-  _ = send("listener", frame('E', []))
-  script([press([row, column]), release([row, column])])
-  notice = send("listener", [])
-  expect notice[..3] == ['c', 0, 20] and notice[11..15] == [0, 0, row, column]
-  (notice[15], notice[16..])
-}
-
 test "a cursor key reports where a reflowed character came from" {
-  with_display(() => {
+  with_server(small_display, () => {
     script([write(0, 7, [1, 0, 9, 1, 3]), write(1, 8, [5, 5]), break_cell(0, 3), tick(9)])
-    expect tap(0, 4) == (settled, source(0, 4, 7))
-    expect tap(0, 3) == (failed, source(0, 3, 7))
+    expect cursor_request(0, 4) == (settled, source(0, 4, 7))
+    expect cursor_request(0, 3) == (failed, source(0, 3, 7))
     script([reflow(true), tick(9)])
-    expect tap(1, 2) == (settled, source(0, 4, 7))
-    expect tap(2, 1) == (settled, source(1, 1, 8))
-    expect tap(0, 1) == (settled, source(0, 1, 7))
-    expect tap(0, 3) == (failed, nowhere)
-    expect tap(0, 4) == (settled, nowhere)
+    expect cursor_request(1, 2) == (settled, source(0, 4, 7))
+    expect cursor_request(2, 1) == (settled, source(1, 1, 8))
+    expect cursor_request(0, 1) == (settled, source(0, 1, 7))
+    expect cursor_request(0, 3) == (failed, nowhere)
+    expect cursor_request(0, 4) == (settled, nowhere)
     expect send("a", press([3, 0])) == out_of_range
   })
 }
 
 test "a cursor key reports the old character until the new one has formed" {
-  with_display(() => {
+  with_server(small_display, () => {
     script([write(0, 1, [1, 1]), tick(1), write(0, 2, [0xff, 1])])
-    expect tap(0, 0) == (changing, source(0, 0, 1))
-    expect tap(0, 1) == (settled, source(0, 1, 2))
+    expect cursor_request(0, 0) == (changing, source(0, 0, 1))
+    expect cursor_request(0, 1) == (settled, source(0, 1, 2))
     script([tick(1)])
-    expect tap(0, 0) == (changing, source(0, 0, 1))
+    expect cursor_request(0, 0) == (changing, source(0, 0, 1))
     script([tick(1)])
-    expect tap(0, 0) == (settled, source(0, 0, 2))
+    expect cursor_request(0, 0) == (settled, source(0, 0, 2))
   })
 }
 
 test "cursor keys join a chord with what was above them when they first went down" {
-  with_display(() => {
+  with_server(small_display, () => {
     script([write(0, 1, [1, 1]), tick(1), press([8]), press([0, 1]), release([0, 1])])
     script([write(0, 2, [2, 2]), tick(1), press([0, 0]), press([0, 1]), frame('A', [])])
     cursors = concat([[0, 1, settled], source(0, 1, 1), [0, 0, settled], source(0, 0, 2)])
@@ -679,7 +652,7 @@ test "cursor keys join a chord with what was above them when they first went dow
 }
 
 test "a full chord refuses another cursor key, but not one that it already has" {
-  scenarios.run(main, settings: ["--port=8090", "--columns=128", "--manual"], () => {
+  with_server("--columns=128 --manual", () => {
     script(List.filled_by(128, column => press([0, u8(column)])))
     expect send("a", press([1, 0]) + release([1, 0])) == concat([too_many_keys, key_not_down])
     script([release([0, 5]), press([0, 5]), frame('A', [])])
@@ -689,16 +662,6 @@ test "a full chord refuses another cursor key, but not one that it already has" 
 }
 
 // ## Rows of blanks
-
-fn with_size(rows: Int, columns: Int, scenario: fn()) {
-  scenarios.run(
-    main,
-    settings: ["--port=8090", "--rows={rows}", "--columns={columns}", "--manual"],
-    scenario,
-  )
-}
-
-fn with_four_rows(scenario: fn()) { with_size(4, 8, scenario) }
 
 // Ticks until no pin waits, and then checks what the rows show.
 fn expect_shown(rows: [Str], hidden: u32) {
@@ -711,47 +674,47 @@ fn expect_shown(rows: [Str], hidden: u32) {
 }
 
 test "a row of blanks gives way to wrapped text, and comes back when its row is free" {
-  with_four_rows(() => {
+  with_server("--rows=4 --columns=8 --manual", () => {
     script([reflow(true), break_cell(0, 5)])
     rows: List<Str> = ["abc defg", "        ", "        ", "ok      "]
     for row, text in rows { script([write(u8(row), 1, braille(text))]) }
 
     expect_shown(["abc", "defg", "", "ok"], hidden: 0)
-    expect tap(1, 0) == (settled, source(0, 4, 1))
-    expect tap(1, 6) == (settled, nowhere)
-    expect tap(2, 3) == (settled, source(2, 3, 1))
-    expect tap(3, 1) == (settled, source(3, 1, 1))
+    expect cursor_request(1, 0) == (settled, source(0, 4, 1))
+    expect cursor_request(1, 6) == (settled, nowhere)
+    expect cursor_request(2, 3) == (settled, source(2, 3, 1))
+    expect cursor_request(3, 1) == (settled, source(3, 1, 1))
     expect send("a", write(1, 1, [])) == superseded
 
     script([reflow(false)])
     expect_shown(["abc d fg", "", "", "ok"], hidden: 1)
-    expect tap(1, 6) == (settled, source(1, 6, 1))
+    expect cursor_request(1, 6) == (settled, source(1, 6, 1))
 
     script([reflow(true), repair_cell(0, 5)])
     expect_shown(["abc defg", "", "", "ok"], hidden: 0)
-    expect tap(1, 6) == (settled, source(1, 6, 1))
+    expect cursor_request(1, 6) == (settled, source(1, 6, 1))
   })
 }
 
 test "a row of blanks gives way to a row that was pushed down, until it has a character" {
-  with_four_rows(() => {
+  with_server("--rows=4 --columns=8 --manual", () => {
     script([reflow(true)])
     rows: List<Text> = ["aaaaaa bbbbbb", "dd", " ".repeat(20), "ok"]
     for row, text in rows { script([write(u8(row), 1, braille(text))]) }
 
     expect_shown(["aaaaaa", "bbbbbb", "dd", "ok"], hidden: 0)
-    expect tap(2, 0) == (settled, source(1, 0, 1))
+    expect cursor_request(2, 0) == (settled, source(1, 0, 1))
 
     script([write(2, 2, braille("  e"))])
     expect_shown(["aaaaaa", "bbbbbb", "dd", "  e"], hidden: 2)
-    expect tap(3, 2) == (settled, source(2, 2, 2))
+    expect cursor_request(3, 2) == (settled, source(2, 2, 2))
   })
 }
 
 // ## The view
 
 test "a caller can put the view at a position, in just the revision that its row has" {
-  with_four_rows(() => {
+  with_server("--rows=4 --columns=8 --manual", () => {
     script([write(1, 70_000, braille("a".repeat(4093) + "bcd")), write(2, 1, braille("ef"))])
     expect send("a", go_to(1, 4094, each(0, 4464, 69_999, 70_001))) == superseded
     expect send("a", each(go_to(4, 0, 0), go_to(1, 4096, 70_000), go_to(1, 4096, 9)))
@@ -760,10 +723,10 @@ test "a caller can put the view at a position, in just the revision that its row
 
     script([go_to(1, 4094, 70_000)])
     expect_shown(["cd", "", "", ""], hidden: 4096)
-    expect tap(0, 1) == (settled, source(1, 4095, 70_000))
+    expect cursor_request(0, 1) == (settled, source(1, 4095, 70_000))
     script([reflow(true)])
     expect_shown(["cd", "ef", "", ""], hidden: 4094)
-    expect tap(1, 1) == (settled, source(2, 1, 1))
+    expect cursor_request(1, 1) == (settled, source(2, 1, 1))
 
     script([go_to(0, 4095, 0)])  // A row that was never written has revision 0.
     expect_shown(["", "aaaaaaaa", "aaaaaaaa", "aaaaaaaa"], hidden: 4074)
@@ -771,7 +734,7 @@ test "a caller can put the view at a position, in just the revision that its row
 }
 
 test "the display reports its view, and where panning forward would go" {
-  with_four_rows(() => {
+  with_server("--rows=4 --columns=8 --manual", () => {
     expect_view((0, 0), no_view)
     script([write(1, 1, braille("a".repeat(4096))), go_to(1, 4000, 1)])
     expect_view((1, 4000), (1, 4008))
@@ -788,20 +751,9 @@ test "the display reports its view, and where panning forward would go" {
 
 // ## Panning
 
-fn write_six_words() {
-  script([reflow(true), write(0, 1, braille("one two three four five six"))])
-  script([write(1, 1, braille("  ok end"))])
-}
-
-fn with_six_words(scenario: fn()) {
-  with_size(2, 8, () => {
-    write_six_words()
-    scenario()
-  })
-}
-
 test "panning forward shows whole words, and keeps a row's indent" {
-  with_six_words(() => {
+  with_server(two_rows, () => {
+    write_six_words()
     expect_shown(["one two", "three"], hidden: 16)
     expect_view((0, 0), (0, 14))
     expect send("a", back()) == nowhere_to_pan
@@ -809,18 +761,19 @@ test "panning forward shows whole words, and keeps a row's indent" {
     script([forward()])
     expect_shown(["four", "five six"], hidden: 16)
     expect_view((0, 14), (1, 0))
-    expect tap(1, 0) == (settled, source(0, 19, 1))
+    expect cursor_request(1, 0) == (settled, source(0, 19, 1))
 
     script([forward()])
     expect_shown(["  ok end", ""], hidden: 22)
     expect_view((1, 0), no_view)
-    expect tap(0, 2) == (settled, source(1, 2, 1))
+    expect cursor_request(0, 2) == (settled, source(1, 2, 1))
     expect send("a", forward()) == nowhere_to_pan
   })
 }
 
 test "panning back goes to a view that panning forward from the start would reach" {
-  with_six_words(() => {
+  with_server(two_rows, () => {
+    write_six_words()
     script([forward(), forward(), back()])
     expect_view((0, 14), (1, 0))
     script([back()])
@@ -839,7 +792,8 @@ test "panning back goes to a view that panning forward from the start would reac
 }
 
 test "refusals, failures, repairs and writes leave the view alone, even past its row's end" {
-  with_six_words(() => {
+  with_server(two_rows, () => {
+    write_six_words()
     script([forward()])
     expect send("a", go_to(0, 0, 0) + go_to(0, 0, 2)) == superseded.repeat(2)
     expect send("a", go_to(2, 0, 9) + go_to(0, 4096, 1)) == out_of_range.repeat(2)
@@ -853,8 +807,8 @@ test "refusals, failures, repairs and writes leave the view alone, even past its
     script([repair_cell(0, 2), write(0, 2, braille("hi"))])
     expect_shown(["", "  ok end"], hidden: 2)
     expect_view((0, 14), no_view)
-    expect tap(0, 0) == (settled, nowhere)
-    expect tap(1, 2) == (settled, source(1, 2, 1))
+    expect cursor_request(0, 0) == (settled, nowhere)
+    expect cursor_request(1, 2) == (settled, source(1, 2, 1))
 
     script([back()])
     expect_view((0, 0), no_view)
@@ -863,11 +817,11 @@ test "refusals, failures, repairs and writes leave the view alone, even past its
 }
 
 test "with reflowing off, panning moves all rows by the display's width" {
-  with_size(2, 4, () => {
+  with_server("--rows=2 --columns=4 --manual", () => {
     script([write(0, 1, braille("ab")), write(1, 1, braille("cdefghijk       ")), forward()])
     expect_view((0, 4), (0, 8))
     expect_shown(["", "ghij"], hidden: 7)
-    expect tap(1, 1) == (settled, source(1, 5, 1))
+    expect cursor_request(1, 1) == (settled, source(1, 5, 1))
 
     script([forward()])
     expect_view((0, 8), no_view)
@@ -888,7 +842,7 @@ test "with reflowing off, panning moves all rows by the display's width" {
 }
 
 test "panning goes around failed cells, and only back to the start once all have failed" {
-  with_size(1, 4, () => {
+  with_server("--rows=1 --columns=4 --manual", () => {
     script([reflow(true), break_cell(0, 1), write(0, 1, braille("abcde fg"))])
     expect_shown(["a bc"], hidden: 4)
     script([forward()])
@@ -907,7 +861,7 @@ test "panning goes around failed cells, and only back to the start once all have
 }
 
 test "forward goes to a row's start only if not even its indent has a cell" {
-  with_size(3, 4, () => {
+  with_server("--rows=3 --columns=4 --manual", () => {
     script([reflow(true), write(0, 1, braille("aaaa bbbb")), write(1, 1, braille("  ccc"))])
     expect_view((0, 0), (1, 2))
     script(List.filled_by(4, column => break_cell(2, u8(column))))
@@ -916,26 +870,26 @@ test "forward goes to a row's start only if not even its indent has a cell" {
 }
 
 test "after a pan, the pins follow under the usual rules for power and fingers" {
-  settings: List<Str> = ["--port=8090", "--rows=1", "--columns=2", "--power=1", "--manual"]
-  scenarios.run(main, settings: settings, () => {
+  with_server("--rows=1 --columns=2 --power=1 --manual", () => {
     script([reflow(true), write(0, 1, braille("aa cc")), tick(2), finger(0, 0, 0xff), forward()])
     expect send("a", frame('P', [])) == frame('p', braille("aa"))
     expect send("a", frame('S', []))[3..7] == [0, 1, 0, 1]
-    expect tap(0, 1) == (changing, source(0, 1, 1))
+    expect cursor_request(0, 1) == (changing, source(0, 1, 1))
 
     script([tick(1)])
     expect send("a", frame('P', [])) == frame('p', braille("ac"))
-    expect tap(0, 1) == (settled, source(0, 4, 1))
-    expect tap(0, 0) == (changing, source(0, 0, 1))
+    expect cursor_request(0, 1) == (settled, source(0, 4, 1))
+    expect cursor_request(0, 0) == (changing, source(0, 0, 1))
 
     script([lift(0, 0), tick(1)])
     expect send("a", frame('P', [])) == frame('p', braille("cc"))
-    expect tap(0, 0) == (settled, source(0, 3, 1))
+    expect cursor_request(0, 0) == (settled, source(0, 3, 1))
   })
 }
 
 test "callers that pan at once each move the shared view by one screenful" {
-  with_six_words(() => {
+  with_server(two_rows, () => {
+    write_six_words()
     replies = simulate(only: [], () => tasks.map_index(3, i => send("client-{i}", forward())))
     expect replies.count(reply => reply == done) == 2 and replies.has(copy nowhere_to_pan.bytes)
     expect_view((1, 0), no_view)
@@ -943,7 +897,8 @@ test "callers that pan at once each move the shared view by one screenful" {
 }
 
 test "during a shutdown, the view is reported but can't be moved" {
-  with_six_words(() => {
+  with_server(two_rows, () => {
+    write_six_words()
     script([forward()])
     requests = concat([forward(), back(), go_to(0, 0, 1), frame('V', [])])
     (replies, _) = tasks.all(() => frames_until_closed("script", requests), send_sigterm)
@@ -953,21 +908,9 @@ test "during a shutdown, the view is reported but can't be moved" {
 
 // ## Panning keys
 
-fn with_pan_keys(options: List<Str>, scenario: fn()) {
-  scenarios.run(main, settings: options + ["--port=8090", "--pan-keys"], scenario)
-}
-
-fn with_pan_keys_and_six_words(scenario: fn()) {
-  with_pan_keys(["--rows=2", "--columns=8", "--manual"], () => {
-    write_six_words()
-    scenario()
-  })
-}
-
-fn tap_key(key: [u8]) { script([press(key), release(key)]) }
-
 test "a panning key pans when its chord ends, whoever ends it and however" {
-  with_pan_keys_and_six_words(() => {
+  with_server("{two_rows} --pan-keys", () => {
+    write_six_words()
     script([press([10]), tick(100)])
     expect_view((0, 0), (0, 14))
     expect_shown(["one two", "three"], hidden: 16)
@@ -985,7 +928,8 @@ test "a panning key pans when its chord ends, whoever ends it and however" {
 }
 
 test "a chord with any other key in it doesn't pan" {
-  with_pan_keys_and_six_words(() => {
+  with_server("{two_rows} --pan-keys", () => {
+    write_six_words()
     tap_key([10])
     others: List<List<u8>> = [[0], [9], [0, 0]]
     for other in others {
@@ -1001,7 +945,8 @@ test "a chord with any other key in it doesn't pan" {
 }
 
 test "a panning chord starts from the view as it is when the chord ends" {
-  with_pan_keys_and_six_words(() => {
+  with_server("{two_rows} --pan-keys", () => {
+    write_six_words()
     tap_key([10])
     script([press([10]), go_to(0, 8, 1), release([10])])
     expect_view((0, 19), no_view)
@@ -1010,7 +955,7 @@ test "a panning chord starts from the view as it is when the chord ends" {
 }
 
 test "with reflowing off, the panning keys move all rows by the display's width" {
-  with_pan_keys(["--rows=2", "--columns=4", "--manual"], () => {
+  with_server("--rows=2 --columns=4 --manual --pan-keys", () => {
     script([write(0, 1, braille("ab")), write(1, 1, braille("cdefghijk"))])
     tap_key([10])
     expect_view((0, 4), (0, 8))
@@ -1023,7 +968,7 @@ test "with reflowing off, the panning keys move all rows by the display's width"
 }
 
 test "after a panning chord, the pins wait for ticks and for power" {
-  with_pan_keys(["--rows=1", "--columns=2", "--power=1", "--manual"], () => {
+  with_server("--rows=1 --columns=2 --power=1 --manual --pan-keys", () => {
     script([reflow(true), write(0, 1, braille("aa cc")), tick(2)])
     tap_key([10])
     expect_view((0, 3), no_view)
@@ -1037,7 +982,7 @@ test "after a panning chord, the pins wait for ticks and for power" {
 }
 
 test "a panning chord wakes the timer, and a key that's held doesn't repeat" {
-  with_pan_keys(["--rows=1", "--columns=2"], () => {
+  with_server("--rows=1 --columns=2 --pan-keys", () => {
     script([reflow(true), write(0, 1, braille("aa cc"))])
     wait(300ms)
     expect send("a", frame('P', [])) == frame('p', braille("aa"))
@@ -1055,7 +1000,8 @@ test "a panning chord wakes the timer, and a key that's held doesn't repeat" {
 }
 
 test "without the option, keys 9 and 10 don't pan" {
-  with_six_words(() => {
+  with_server(two_rows, () => {
+    write_six_words()
     tap_key([10])
     expect_view((0, 0), (0, 14))
     script([forward()])
@@ -1065,7 +1011,8 @@ test "without the option, keys 9 and 10 don't pan" {
 }
 
 test "a panning chord is accepted and reported once, even if there's nowhere to pan" {
-  with_pan_keys_and_six_words(() => {
+  with_server("{two_rows} --pan-keys", () => {
+    write_six_words()
     expect send("listener", listen_from(0)) == listening(0)
     ending = each(release([9]), frame('A', []))
     script([press([9]), ending])
@@ -1079,7 +1026,7 @@ test "a panning chord is accepted and reported once, even if there's nowhere to 
 }
 
 test "a panning chord wakes a listener that's idle, with no other request" {
-  with_pan_keys(["--rows=1", "--columns=2", "--manual"], () => {
+  with_server("--rows=1 --columns=2 --manual --pan-keys", () => {
     expect send("listener", frame('E', [])) == listening(0)
     script([write(0, 1, braille("abcd"))])
     wait(1s)
@@ -1090,7 +1037,8 @@ test "a panning chord wakes a listener that's idle, with no other request" {
 }
 
 test "a refused request neither spoils a panning chord nor repeats it" {
-  with_pan_keys_and_six_words(() => {
+  with_server("{two_rows} --pan-keys", () => {
+    write_six_words()
     expect send("a", concat([press([10]), press([10]), press([2, 0]), release([9])]))
       == concat([done, key_already_down, out_of_range, key_not_down])
     expect send("a", concat([release([10]), release([10]), frame('A', [])]))
@@ -1100,7 +1048,8 @@ test "a refused request neither spoils a panning chord nor repeats it" {
 }
 
 test "callers that end a panning chord at once pan once, before any of them is answered" {
-  with_pan_keys_and_six_words(() => {
+  with_server("{two_rows} --pan-keys", () => {
+    write_six_words()
     script([press([10])])
     replies = simulate(only: [], () => tasks.map_index(4, i => {
       ending = if i % 2 == 0 { release([10]) } else { frame('A', []) }
@@ -1155,16 +1104,14 @@ fn model_reply(edit model: Model, command: Command) -> List<u8> {
   frame('o', [])
 }
 
-// Runs a server of the model's size, with panning keys and without, and tells the scenario which.
-fn with_model_size(options: List<Str>, scenario: fn(Bool)) {
-  has_pan_keys = each(false, true)
-  size: List<Str> = ["--port=8090", "--rows={height}", "--columns={width}"]
-  keys: List<Str> = if has_pan_keys { ["--pan-keys"] } else { [] }
-  scenarios.run(main, settings: size + keys + options, () => scenario(has_pan_keys))
+fn model_options(has_pan_keys: Bool) -> Text {
+  size = "--rows={height} --columns={width}"
+  if has_pan_keys { "{size} --pan-keys" } else { size }
 }
 
 test "every byte that the server sends agrees with the model" (seed: u64) {
-  with_model_size(["--manual", "--power={pins_per_tick}"], has_pan_keys => {
+  has_pan_keys = each(false, true)
+  with_server("{model_options(has_pan_keys)} --power={pins_per_tick} --manual", () => {
     var rng = random.new(seed), model = Model(has_pan_keys)
     expect send("a", listen_from(0)) == listening(0)
     for step in 0..120 {
@@ -1185,7 +1132,8 @@ test "every byte that the server sends agrees with the model" (seed: u64) {
 
 // The timer has come to rest before each command, so it's that command which has to wake it.
 test "under the timer, each pin that can move does, whichever request let it" (seed: u64) {
-  with_model_size(["--power=200"], has_pan_keys => {
+  has_pan_keys = each(false, true)
+  with_server("{model_options(has_pan_keys)} --power=200", () => {
     var rng = random.new(seed), model = Model(has_pan_keys)
     for step in 0..120 {
       command = model.random_command(edit rng, step)

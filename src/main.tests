@@ -4,11 +4,11 @@ import tasks
 import server/scenarios { checkpoint, close, send_sigterm, wait, write_bytes, write_bytes_until }
 import ./display { CursorRequest }
 import ./keyboard { KeyId }
-import ./protocol { Command }
+import ./protocol { Command, Status }
 import ./slow_model { Model, height, pins_per_tick, width }
 import ./scenes/harness {
-  cursor_request, expect_view, script, send, small_display, tap_key, timed_display, two_rows,
-  with_server, write_six_words,
+  cursor_request, expect_pins, expect_view, script, send, settle, small_display, status, tap_key,
+  timed_display, two_rows, with_server, write_six_words,
 }
 import ./scenes/wire {
   back, braille, break_cell, changing, chord, done, failed, finger, forward, frame, from_hex, go_to,
@@ -18,23 +18,6 @@ import ./scenes/wire {
 }
 
 with scenarios
-
-fn hidden_characters() -> u32? { send("script", frame('S', [])).be32(7) }
-
-// The pins that are up, as a line of Unicode braille for each row, with _ for a blank cell.
-fn pins() -> List<Text> {
-  reply = send("script", frame('P', []))
-  expect reply[..3] == ['p', 0, 18]
-  reply[3..].chunks(6).map(
-    row => row
-      .map(dots => if dots == 0 {
-        "_"
-      } else {
-        "{Char.of(0x2800 + u32(dots)) else panic("not braille")}"
-      })
-      .join("")
-  )
-}
 
 // ## Frames and connections
 
@@ -76,8 +59,7 @@ test "a first request is answered even if it looks like STUN" {
     expect send("b", from_hex("47 00 07 00 00 01 21 12 a4 42")) == done
     expect send("c", from_hex("57 00 07 01 00 00 21 12 a4 42")) == done
     expect send("d", from_hex("45 00 08 00 21 12 a4 42 00 00 00")) == out_of_range
-    status = send("e", frame('S', []))
-    expect status.be32(11) == 554_869_826 and status.be32(15) == 8466
+    expect status().revisions == [554_869_826, 8466, 0]
     expect_view((0, 1), no_view)
   })
 }
@@ -153,7 +135,7 @@ test "a connection that opens as a browser's would is closed at once, and change
       }
     }
 
-    expect send("a", frame('S', [])).be32(11) == 0
+    expect status().revisions == [0, 0, 0]
     expect send("a", frame('E', [])) == listening(0)
   })
 }
@@ -166,7 +148,7 @@ test "a frame that's cut off by a close is dropped, and those before it are carr
     expect send("a", writes.join([])[..sent]) == done.repeat(whole)
     close("a")
     script([tick(9)])
-    expect pins() == List<Text>.filled_by(3, row => if row < whole { "⠁⠁____" } else { "______" })
+    expect_pins(List<Str>.filled_by(3, row => if row < whole { "⠁⠁" } else { "" }))
   })
 }
 
@@ -199,9 +181,9 @@ test "all four bytes of a revision count" {
     script([write(0, 65_535, braille("a")), write(0, 65_536, braille("b"))])
     script([write(0, 4_294_967_295, braille("c"))])
     expect send("a", write(0, 2_147_483_648, braille("d"))) == superseded
-    expect send("a", frame('S', []))[11..] == [0xff, 0xff, 0xff, 0xff]
+    expect status().revisions == [4_294_967_295]
     script([tick(1)])
-    expect send("a", frame('P', [])) == frame('p', braille("c   "))
+    expect_pins(["c"])
     expect cursor_request(0, 0) == (settled, source(0, 0, 4_294_967_295))
   })
 }
@@ -209,13 +191,13 @@ test "all four bytes of a revision count" {
 test "an update that's overtaken halfway never comes back" {
   with_server(small_display, () => {
     script([write(0, 1, [0xff, 0xff, 0xff]), tick(3)])
-    expect pins()[0] == "⣿⠏____"
+    expect_pins(["⣿⠏", "", ""])
     script([write(0, 3, [1])])
     expect send("late", write(0, 2, [0xff, 0xff])) == superseded
     script([tick(3)])
-    expect pins()[0] == "⠁_____"
+    expect_pins(["⠁", "", ""])
     script([tick(100)])
-    expect pins()[0] == "⠁_____"
+    expect_pins(["⠁", "", ""])
   })
 }
 
@@ -227,36 +209,40 @@ test "the newest update wins when callers write at once" {
     )
     expect replies[2] == done
     script([tick(10)])
-    expect pins()[0] == "⠃_____"
+    expect_pins(["⠃", "", ""])
   })
 }
 
 // ## Power
 
 test "the display reports its size and power" {
-  with_server(small_display, () => { expect send("a", frame('I', [])) == frame('i', [3, 6, 0, 4]) })
+  (options, expected): (Str, [u8; 4]) = each(
+    (small_display, [3, 6, 0, 4]),
+    ("--rows=1 --columns=1 --power=1", [1, 1, 0, 1]),
+    ("--rows=32 --columns=128 --power=65535", [32, 128, 255, 255]),
+  )
+  with_server(options, () => { expect send("a", frame('I', [])) == frame('i', expected) })
 }
 
 test "pins rise a few at a time, and the display reports the ones that really have" {
   with_server(small_display, () => {
     script([write(0, 1, [0x3f]), write(2, 7, [0, 0x07])])
-    expect pins() == ["______", "______", "______"]
+    expect_pins(["", "", ""])
     script([tick(1)])
-    expect pins() == ["⠏_____", "______", "______"]
-    counts = "\0\x05" + "\0\0" + "\0\0\0\0"
-    revisions = "\0\0\0\x01" + "\0\0\0\0" + "\0\0\0\x07"
-    expect send("a", frame('S', [])) == frame('s', counts + revisions)
+    expect_pins(["⠏", "", ""])
+    expect status()
+      == Status { moving_pins: 5, held_pins: 0, hidden_characters: 0, revisions: [1, 0, 7] }
     script([tick(1)])
-    expect pins() == ["⠿_____", "______", "_⠃____"]
+    expect_pins(["⠿", "", " ⠃"])
     script([tick(1)])
-    expect pins() == ["⠿_____", "______", "_⠇____"]
+    expect_pins(["⠿", "", " ⠇"])
   })
 }
 
 test "a count of ticks is taken whole" {
   with_server("--manual --power=1", () => {
     script([write(0, 1, List.filled(40, u8(0xff))), tick(300)])
-    expect send("a", frame('S', [])).be16(3) == 20
+    expect status().moving_pins == 20
   })
 }
 
@@ -266,8 +252,8 @@ test "the timer moves pins at a steady rate, and saves up no power while it rest
     script([write(0, 1, [0xff, 0xff])])
     expect send("a", tick(1)) == not_manual
     wait(5s)
-    for expected in ["______", "⠏_____", "⣿_____", "⣿⠏____", "⣿⣿____"] {
-      expect pins()[0] == expected
+    for expected in ["", "⠏", "⣿", "⣿⠏", "⣿⣿"] {
+      expect_pins([expected, "", ""])
       wait(10s)
     }
   })
@@ -282,7 +268,7 @@ test "busy callers neither hurry the timer nor hold it up" {
       replies = tasks.map_index(3, i => send("client-{i}", finger(1, u8(i), u8(round))))
       expect replies.all(reply => reply == done)
       ticks = (checkpoint().at - start.at) / 10_000
-      expect send("script", frame('P', []))[3..].sum(dots => dots.count_ones()) == 4 * ticks
+      expect_pins(["⣿".repeat(ticks / 2) + "⠏".repeat(ticks % 2), "", ""])
     }
   })
 }
@@ -295,8 +281,7 @@ test "by default there are 9 rows of 40 cells, and 8 pins move every 10 ms" {
     wait(55ms)
     ticks = (checkpoint().at - start.at) / 10
     expect 0 < ticks < 40
-    expect send("a", frame('P', []))[3..]
-      == List.filled_by(360, at => if at < ticks { u8(0xff) } else { 0 })
+    expect_pins(["⣿".repeat(ticks), "", "", "", "", "", "", "", ""])
   })
 }
 
@@ -310,9 +295,9 @@ test "the refresh starts at the finger, and follows it when it moves" {
   with_server(small_display, () => {
     fill_each_row()
     script([finger(2, 5, 0), tick(3)])
-    expect pins() == ["______", "⠏_____", "⣿_____"]
+    expect_pins(["", "⠏", "⣿"])
     script([finger(0, 5, 0), lift(2, 5), tick(1)])
-    expect pins() == ["⠏_____", "⠏_____", "⣿_____"]
+    expect_pins(["⠏", "⠏", "⣿"])
   })
 }
 
@@ -320,7 +305,7 @@ test "with two fingers, both of their rows come first, and the upper wins the ti
   with_server(small_display, () => {
     fill_each_row()
     script([finger(2, 0, 0), finger(0, 0, 0), tick(3)])
-    expect pins() == ["⣿_____", "______", "⠏_____"]
+    expect_pins(["⣿", "", "⠏"])
   })
 }
 
@@ -328,10 +313,10 @@ test "held pins don't hold up the rest, and are retried with the newest text" {
   with_server(small_display, () => {
     fill_each_row()
     script([finger(0, 0, 0xff), tick(4)])
-    expect pins() == ["______", "⣿_____", "⣿_____"]
-    expect send("a", frame('S', []))[3..7] == [0, 0, 0, 8]
+    expect_pins(["", "⣿", "⣿"])
+    expect status() is Status { moving_pins: 0, held_pins: 8, .. }
     script([write(0, 2, [1]), lift(0, 0), tick(1)])
-    expect pins()[0] == "⠁_____"
+    expect_pins(["⠁", "⣿", "⣿"])
   })
 }
 
@@ -339,10 +324,10 @@ test "the timer retries a held pin however long it was held" {
   with_server(timed_display, () => {
     script([finger(0, 0, 1), write(0, 1, [3])])
     wait(50s)
-    expect pins()[0] == "⠂_____"
+    expect_pins(["⠂", "", ""])
     script([finger(0, 0, 0)])
     wait(11s)
-    expect pins()[0] == "⠃_____"
+    expect_pins(["⠃", "", ""])
   })
 }
 
@@ -358,9 +343,11 @@ test "a failed cell sticks and hides its character, until it's repaired" {
   with_server(small_display, () => {
     script([write(0, 1, [1, 1, 1]), tick(1), break_cell(0, 1)])
     script([write(0, 2, [3, 3, 3, 0, 0, 0, 0, 3]), tick(9)])
-    expect pins()[0] == "⠃⠁⠃___" and hidden_characters() == 2
+    expect_pins(["⠃⠁⠃", "", ""])
+    expect status().hidden_characters == 2
     script([repair_cell(0, 1), tick(1)])
-    expect pins()[0] == "⠃⠃⠃___" and hidden_characters() == 1
+    expect_pins(["⠃⠃⠃", "", ""])
+    expect status().hidden_characters == 1
     expect send("a", break_cell(0, 6)) == out_of_range
   })
 }
@@ -368,25 +355,27 @@ test "a failed cell sticks and hides its character, until it's repaired" {
 test "text is reflowed whenever a cell fails or is repaired, or reflowing is switched" {
   with_server(small_display, () => {
     script([reflow(true), write(0, 1, [1, 0, 9, 1, 3]), break_cell(0, 3), tick(9)])
-    expect pins() == ["⠁_____", "⠉⠁⠃___", "______"] and hidden_characters() == 0
+    expect_pins(["⠁", "⠉⠁⠃", ""])
+    expect status().hidden_characters == 0
     script([reflow(false), tick(9)])
-    expect pins() == ["⠁_⠉_⠃_", "______", "______"] and hidden_characters() == 1
+    expect_pins(["⠁ ⠉ ⠃", "", ""])
+    expect status().hidden_characters == 1
     script([reflow(true), tick(9)])
-    expect pins() == ["⠁_____", "⠉⠁⠃___", "______"]
+    expect_pins(["⠁", "⠉⠁⠃", ""])
     script([repair_cell(0, 3), tick(9)])
-    expect pins() == ["⠁_⠉⠁⠃_", "______", "______"]
+    expect_pins(["⠁ ⠉⠁⠃", "", ""])
   })
 }
 
 test "the timer wakes when a repair or reflowing lets a pin move" {
   with_server("--rows=1 --columns=4", () => {
-    (command, expected) = each((repair_cell(0, 0), "a   "), (reflow(true), " a  "))
+    (command, expected) = each((repair_cell(0, 0), "a"), (reflow(true), " a"))
     script([break_cell(0, 0), write(0, 1, braille("a"))])
     wait(300ms)
-    expect send("script", frame('P', [])) == frame('p', [0, 0, 0, 0])
+    expect_pins([""])
     script([command])
     wait(300ms)
-    expect send("script", frame('P', [])) == frame('p', braille(expected))
+    expect_pins([expected])
   })
 }
 
@@ -663,23 +652,15 @@ test "a full chord refuses another cursor key, but not one that it already has" 
 
 // ## Rows of blanks
 
-// Ticks until no pin waits, and then checks what the rows show.
-fn expect_shown(rows: [Str], hidden: u32) {
-  script([tick(100)])
-  status = send("script", frame('S', []))
-  expect status.be16(3) == 0 and status.be32(7) == hidden
-  columns = send("script", frame('I', []))[4]
-  expect send("script", frame('P', []))
-    == frame('p', rows.flat_map(row => braille(row.pad_end(columns))))
-}
-
 test "a row of blanks gives way to wrapped text, and comes back when its row is free" {
   with_server("--rows=4 --columns=8 --manual", () => {
     script([reflow(true), break_cell(0, 5)])
     rows: List<Str> = ["abc defg", "        ", "        ", "ok      "]
     for row, text in rows { script([write(u8(row), 1, braille(text))]) }
 
-    expect_shown(["abc", "defg", "", "ok"], hidden: 0)
+    settle()
+    expect_pins(["abc", "defg", "", "ok"])
+    expect status().hidden_characters == 0
     expect cursor_request(1, 0) == (settled, source(0, 4, 1))
     expect cursor_request(1, 6) == (settled, nowhere)
     expect cursor_request(2, 3) == (settled, source(2, 3, 1))
@@ -687,11 +668,15 @@ test "a row of blanks gives way to wrapped text, and comes back when its row is 
     expect send("a", write(1, 1, [])) == superseded
 
     script([reflow(false)])
-    expect_shown(["abc d fg", "", "", "ok"], hidden: 1)
+    settle()
+    expect_pins(["abc d fg", "", "", "ok"])
+    expect status().hidden_characters == 1
     expect cursor_request(1, 6) == (settled, source(1, 6, 1))
 
     script([reflow(true), repair_cell(0, 5)])
-    expect_shown(["abc defg", "", "", "ok"], hidden: 0)
+    settle()
+    expect_pins(["abc defg", "", "", "ok"])
+    expect status().hidden_characters == 0
     expect cursor_request(1, 6) == (settled, source(1, 6, 1))
   })
 }
@@ -702,11 +687,15 @@ test "a row of blanks gives way to a row that was pushed down, until it has a ch
     rows: List<Text> = ["aaaaaa bbbbbb", "dd", " ".repeat(20), "ok"]
     for row, text in rows { script([write(u8(row), 1, braille(text))]) }
 
-    expect_shown(["aaaaaa", "bbbbbb", "dd", "ok"], hidden: 0)
+    settle()
+    expect_pins(["aaaaaa", "bbbbbb", "dd", "ok"])
+    expect status().hidden_characters == 0
     expect cursor_request(2, 0) == (settled, source(1, 0, 1))
 
     script([write(2, 2, braille("  e"))])
-    expect_shown(["aaaaaa", "bbbbbb", "dd", "  e"], hidden: 2)
+    settle()
+    expect_pins(["aaaaaa", "bbbbbb", "dd", "  e"])
+    expect status().hidden_characters == 2
     expect cursor_request(3, 2) == (settled, source(2, 2, 2))
   })
 }
@@ -719,17 +708,25 @@ test "a caller can put the view at a position, in just the revision that its row
     expect send("a", go_to(1, 4094, each(0, 4464, 69_999, 70_001))) == superseded
     expect send("a", each(go_to(4, 0, 0), go_to(1, 4096, 70_000), go_to(1, 4096, 9)))
       == out_of_range
-    expect_shown(["", "aaaaaaaa", "ef", ""], hidden: 4088)
+    settle()
+    expect_pins(["", "aaaaaaaa", "ef", ""])
+    expect status().hidden_characters == 4088
 
     script([go_to(1, 4094, 70_000)])
-    expect_shown(["cd", "", "", ""], hidden: 4096)
+    settle()
+    expect_pins(["cd", "", "", ""])
+    expect status().hidden_characters == 4096
     expect cursor_request(0, 1) == (settled, source(1, 4095, 70_000))
     script([reflow(true)])
-    expect_shown(["cd", "ef", "", ""], hidden: 4094)
+    settle()
+    expect_pins(["cd", "ef", "", ""])
+    expect status().hidden_characters == 4094
     expect cursor_request(1, 1) == (settled, source(2, 1, 1))
 
     script([go_to(0, 4095, 0)])  // A row that was never written has revision 0.
-    expect_shown(["", "aaaaaaaa", "aaaaaaaa", "aaaaaaaa"], hidden: 4074)
+    settle()
+    expect_pins(["", "aaaaaaaa", "aaaaaaaa", "aaaaaaaa"])
+    expect status().hidden_characters == 4074
   })
 }
 
@@ -754,17 +751,23 @@ test "the display reports its view, and where panning forward would go" {
 test "panning forward shows whole words, and keeps a row's indent" {
   with_server(two_rows, () => {
     write_six_words()
-    expect_shown(["one two", "three"], hidden: 16)
+    settle()
+    expect_pins(["one two", "three"])
+    expect status().hidden_characters == 16
     expect_view((0, 0), (0, 14))
     expect send("a", back()) == nowhere_to_pan
 
     script([forward()])
-    expect_shown(["four", "five six"], hidden: 16)
+    settle()
+    expect_pins(["four", "five six"])
+    expect status().hidden_characters == 16
     expect_view((0, 14), (1, 0))
     expect cursor_request(1, 0) == (settled, source(0, 19, 1))
 
     script([forward()])
-    expect_shown(["  ok end", ""], hidden: 22)
+    settle()
+    expect_pins(["  ok end", ""])
+    expect status().hidden_characters == 22
     expect_view((1, 0), no_view)
     expect cursor_request(0, 2) == (settled, source(1, 2, 1))
     expect send("a", forward()) == nowhere_to_pan
@@ -780,12 +783,16 @@ test "panning back goes to a view that panning forward from the start would reac
     expect_view((0, 0), (0, 14))
 
     script([go_to(0, 10, 1)])
-    expect_shown(["ree four", "five six"], hidden: 13)
+    settle()
+    expect_pins(["ree four", "five six"])
+    expect status().hidden_characters == 13
     script([back()])
     expect_view((0, 0), (0, 14))
 
     script([go_to(0, 19, 1)])
-    expect_shown(["five six", "  ok end"], hidden: 15)
+    settle()
+    expect_pins(["five six", "  ok end"])
+    expect status().hidden_characters == 15
     script([back()])
     expect_view((0, 14), (1, 0))
   })
@@ -799,20 +806,28 @@ test "refusals, failures, repairs and writes leave the view alone, even past its
     expect send("a", go_to(2, 0, 9) + go_to(0, 4096, 1)) == out_of_range.repeat(2)
 
     // The failed cell's pins are stuck at the u.
-    expect_shown(["four", "five six"], hidden: 16)
+    settle()
+    expect_pins(["four", "five six"])
+    expect status().hidden_characters == 16
     script([break_cell(0, 2)])
-    expect_shown(["  ufour", "five six"], hidden: 16)
+    settle()
+    expect_pins(["  ufour", "five six"])
+    expect status().hidden_characters == 16
     expect_view((0, 14), (1, 0))
 
     script([repair_cell(0, 2), write(0, 2, braille("hi"))])
-    expect_shown(["", "  ok end"], hidden: 2)
+    settle()
+    expect_pins(["", "  ok end"])
+    expect status().hidden_characters == 2
     expect_view((0, 14), no_view)
     expect cursor_request(0, 0) == (settled, nowhere)
     expect cursor_request(1, 2) == (settled, source(1, 2, 1))
 
     script([back()])
     expect_view((0, 0), no_view)
-    expect_shown(["hi", "  ok end"], hidden: 0)
+    settle()
+    expect_pins(["hi", "  ok end"])
+    expect status().hidden_characters == 0
   })
 }
 
@@ -820,18 +835,26 @@ test "with reflowing off, panning moves all rows by the display's width" {
   with_server("--rows=2 --columns=4 --manual", () => {
     script([write(0, 1, braille("ab")), write(1, 1, braille("cdefghijk       ")), forward()])
     expect_view((0, 4), (0, 8))
-    expect_shown(["", "ghij"], hidden: 7)
+    settle()
+    expect_pins(["", "ghij"])
+    expect status().hidden_characters == 7
     expect cursor_request(1, 1) == (settled, source(1, 5, 1))
 
     script([forward()])
     expect_view((0, 8), no_view)
-    expect_shown(["", "k"], hidden: 10)
+    settle()
+    expect_pins(["", "k"])
+    expect status().hidden_characters == 10
     expect send("a", forward()) == nowhere_to_pan
 
     script([go_to(1, 2, 1)])
-    expect_shown(["efgh", ""], hidden: 7)
+    settle()
+    expect_pins(["efgh", ""])
+    expect status().hidden_characters == 7
     script([reflow(true)])
-    expect_shown(["efgh", "ijk"], hidden: 4)
+    settle()
+    expect_pins(["efgh", "ijk"])
+    expect status().hidden_characters == 4
 
     script([reflow(false), back()])
     expect_view((1, 0), (1, 4))
@@ -844,13 +867,19 @@ test "with reflowing off, panning moves all rows by the display's width" {
 test "panning goes around failed cells, and only back to the start once all have failed" {
   with_server("--rows=1 --columns=4 --manual", () => {
     script([reflow(true), break_cell(0, 1), write(0, 1, braille("abcde fg"))])
-    expect_shown(["a bc"], hidden: 4)
+    settle()
+    expect_pins(["a bc"])
+    expect status().hidden_characters == 4
     script([forward()])
     expect_view((0, 3), (0, 6))
-    expect_shown(["  de"], hidden: 5)
+    settle()
+    expect_pins(["  de"])
+    expect status().hidden_characters == 5
     script([forward()])
     expect_view((0, 6), no_view)
-    expect_shown(["  fg"], hidden: 5)
+    settle()
+    expect_pins(["  fg"])
+    expect status().hidden_characters == 5
 
     script([back(), break_cell(0, 0), break_cell(0, 2), break_cell(0, 3)])
     expect_view((0, 3), no_view)
@@ -872,17 +901,17 @@ test "forward goes to a row's start only if not even its indent has a cell" {
 test "after a pan, the pins follow under the usual rules for power and fingers" {
   with_server("--rows=1 --columns=2 --power=1 --manual", () => {
     script([reflow(true), write(0, 1, braille("aa cc")), tick(2), finger(0, 0, 0xff), forward()])
-    expect send("a", frame('P', [])) == frame('p', braille("aa"))
-    expect send("a", frame('S', []))[3..7] == [0, 1, 0, 1]
+    expect_pins(["aa"])
+    expect status() is Status { moving_pins: 1, held_pins: 1, .. }
     expect cursor_request(0, 1) == (changing, source(0, 1, 1))
 
     script([tick(1)])
-    expect send("a", frame('P', [])) == frame('p', braille("ac"))
+    expect_pins(["ac"])
     expect cursor_request(0, 1) == (settled, source(0, 4, 1))
     expect cursor_request(0, 0) == (changing, source(0, 0, 1))
 
     script([lift(0, 0), tick(1)])
-    expect send("a", frame('P', [])) == frame('p', braille("cc"))
+    expect_pins(["cc"])
     expect cursor_request(0, 0) == (settled, source(0, 3, 1))
   })
 }
@@ -913,14 +942,20 @@ test "a panning key pans when its chord ends, whoever ends it and however" {
     write_six_words()
     script([press([10]), tick(100)])
     expect_view((0, 0), (0, 14))
-    expect_shown(["one two", "three"], hidden: 16)
+    settle()
+    expect_pins(["one two", "three"])
+    expect status().hidden_characters == 16
     script([release([10])])
     expect_view((0, 14), (1, 0))
-    expect_shown(["four", "five six"], hidden: 16)
+    settle()
+    expect_pins(["four", "five six"])
+    expect status().hidden_characters == 16
 
     tap_key([10])
     expect_view((1, 0), no_view)
-    expect_shown(["  ok end", ""], hidden: 22)
+    settle()
+    expect_pins(["  ok end", ""])
+    expect status().hidden_characters == 22
     script([press([9])])
     expect send("other", frame('A', [])) == done
     expect_view((0, 14), (1, 0))
@@ -950,7 +985,9 @@ test "a panning chord starts from the view as it is when the chord ends" {
     tap_key([10])
     script([press([10]), go_to(0, 8, 1), release([10])])
     expect_view((0, 19), no_view)
-    expect_shown(["five six", "  ok end"], hidden: 15)
+    settle()
+    expect_pins(["five six", "  ok end"])
+    expect status().hidden_characters == 15
   })
 }
 
@@ -963,7 +1000,9 @@ test "with reflowing off, the panning keys move all rows by the display's width"
     expect_view((0, 8), no_view)
     tap_key([9])
     expect_view((0, 4), (0, 8))
-    expect_shown(["", "ghij"], hidden: 7)
+    settle()
+    expect_pins(["", "ghij"])
+    expect status().hidden_characters == 7
   })
 }
 
@@ -972,11 +1011,11 @@ test "after a panning chord, the pins wait for ticks and for power" {
     script([reflow(true), write(0, 1, braille("aa cc")), tick(2)])
     tap_key([10])
     expect_view((0, 3), no_view)
-    expect send("a", frame('P', [])) == frame('p', braille("aa"))
-    expect send("a", frame('S', [])).be16(3) == 2
+    expect_pins(["aa"])
+    expect status().moving_pins == 2
     for expected in ["ca", "cc"] {
       script([tick(1)])
-      expect send("a", frame('P', [])) == frame('p', braille(expected))
+      expect_pins([expected])
     }
   })
 }
@@ -985,17 +1024,17 @@ test "a panning chord wakes the timer, and a key that's held doesn't repeat" {
   with_server("--rows=1 --columns=2 --pan-keys", () => {
     script([reflow(true), write(0, 1, braille("aa cc"))])
     wait(300ms)
-    expect send("a", frame('P', [])) == frame('p', braille("aa"))
+    expect_pins(["aa"])
     tap_key([10])
     wait(300ms)
-    expect send("a", frame('P', [])) == frame('p', braille("cc"))
+    expect_pins(["cc"])
 
     script([press([9])])
     wait(30s)
-    expect send("a", frame('P', [])) == frame('p', braille("cc"))
+    expect_pins(["cc"])
     script([frame('A', [])])
     wait(300ms)
-    expect send("a", frame('P', [])) == frame('p', braille("aa"))
+    expect_pins(["aa"])
   })
 }
 

@@ -1,7 +1,11 @@
 // The steps that the scenes share. A scene runs the real main on a simulated network and clock.
+import cursor
 import server/scenarios { write_bytes }
 import ../main
-import ./wire { braille, done, frame, press, reflow, release, view_frame, write }
+import ../protocol { Status }
+import ./wire {
+  braille, done, frame, press, reflow, release, status_frame, tick, view_frame, write,
+}
 
 // Runs a scene against a fresh server, with options as they'd be typed.
 pub fn with_server(options: Str, scene: fn()) {
@@ -43,7 +47,37 @@ pub fn write_six_words() {
 
 pub const two_rows = "--rows=2 --columns=8 --manual"
 
+// Ticks until no pin waits for power.
+pub fn settle() {
+  script([tick(100)])
+  expect status().moving_pins == 0
+}
+
 // ## Looking at the display
+
+// Checks the pins that are up, with a text for each row. The rest of a row has to be blank.
+pub fn expect_pins(rows: [Str]) {
+  pins = send("script", frame('P', []))
+  columns = send("script", frame('I', []))[4]
+  expect pins == frame('p', rows.flat_map(row => {
+    patterns = braille(row)
+    patterns + List.filled(columns - patterns.size, u8(0))
+  }))
+}
+
+pub fn status() -> Status {
+  reply = send("script", frame('S', []))
+  var fields = cursor.new(reply[3..])
+  found = Status {
+    moving_pins: fields.be16(),
+    held_pins: fields.be16(),
+    hidden_characters: fields.be32(),
+    revisions: fields.bytes(fields.remaining()).chunks(4).filter_map(bytes => bytes.be32(0)),
+  }
+
+  expect reply == status_frame(found)
+  found
+}
 
 pub fn expect_view(present: (Size, Size), ahead: (Size, Size)) {
   expect send("script", frame('V', [])) == view_frame(present, ahead)

@@ -10,13 +10,17 @@ pub fn from_hex(text: Str) -> List<u8> {
   codec.from_hex(text.replace(" ", "")) else panic("not hex")
 }
 
-// The braille for a blank, and for the letters from a to z.
+const alphabet: [u8; 26] = [
+  1, 3, 9, 25, 17, 11, 27, 19, 10, 26, 5, 7, 13, 29, 21, 15, 31, 23, 14, 30, 37, 39, 58, 45, 61, 53,
+]
+
+// The patterns for spaces, the letters from a to z, and Unicode braille.
 pub fn braille(text: Str) -> List<u8> {
-  patterns: [u8; 27] = [
-    0, 1, 3, 9, 25, 17, 11, 27, 19, 10, 26, 5, 7, 13, 29, 21, 15, 31, 23, 14, 30, 37, 39, 58, 45,
-    61, 53,
-  ]
-  text.bytes.map(letter => if letter == ' ' { 0 } else { patterns[letter - 'a' + 1] })
+  text.char_list().map(cell => match cell {
+    ' ' => 0
+    'a'..='z' => alphabet[Int(cell) - 'a']
+    else => u8(Int(cell) - 0x2800)
+  })
 }
 
 // ## Requests

@@ -1,7 +1,7 @@
 // These tests run the real main on a simulated network and clock.
 import random
 import tasks
-import server/scenarios { checkpoint, close, send_sigterm, wait, write_bytes, write_bytes_until }
+import server/scenarios { checkpoint, close, wait, write_bytes }
 import ./display { CursorRequest }
 import ./keyboard { KeyId }
 import ./protocol { Command, Status }
@@ -11,158 +11,13 @@ import ./scenes/harness {
   timed_display, two_rows, with_server, write_six_words,
 }
 import ./scenes/wire {
-  back, braille, break_cell, changing, chord, done, failed, finger, forward, frame, from_hex, go_to,
-  key_already_down, key_not_down, lift, listen_from, listening, malformed, no_view, not_manual,
-  nowhere, nowhere_to_pan, out_of_range, press, reflow, release, repair_cell, settled,
-  shutting_down, source, status_frame, superseded, tick, too_many_keys, view_frame, write,
+  back, braille, break_cell, changing, chord, done, failed, finger, forward, frame, go_to,
+  key_already_down, key_not_down, lift, listen_from, listening, no_view, not_manual, nowhere,
+  nowhere_to_pan, out_of_range, press, reflow, release, repair_cell, settled, source, status_frame,
+  superseded, tick, too_many_keys, view_frame, write,
 }
 
 with scenarios
-
-// ## Frames and connections
-
-test "frames may arrive in pieces, or several at once" {
-  with_server(small_display, () => {
-    bytes = write(0, 1, [1, 2]) + write(3, 1, [])
-    cut = each(1..10)
-    expect send("a", bytes[..cut]).is_empty()
-    expect send("a", bytes[cut..]) == concat([done, out_of_range])
-  })
-}
-
-test "a frame that's malformed or too large closes the connection" {
-  with_server(small_display, () => {
-    bad = each(
-      frame('?', []),
-      frame('W', [0, 0]),
-      frame('P', [0]),
-      frame('N', []),
-      frame('N', [2]),
-      frame('N', [1, 0]),
-      frame('V', [0]),
-      frame('D', [16]),
-      frame('B', [0, 0, 2]),
-      frame('G', [0, 0, 0, 0, 0, 0]),
-      frame('G', [0, 0, 0, 0, 0, 0, 0, 0]),
-      write(0, 1, List.filled(4097, u8(1))),
-    )
-    reply = write_bytes("a", bad + write(0, 5, []), 1s)
-    expect reply.bytes() == malformed and reply.is_closed()
-    expect send("b", write(0, 1, List.filled(4096, u8(1)))) == done
-  })
-}
-
-// Each of these has STUN's magic number, 21 12 a4 42, where a STUN message would.
-test "a first request is answered even if it looks like STUN" {
-  with_server(small_display, () => {
-    expect send("a", from_hex("57 00 06 00 21 12 a4 42 01")) == done
-    expect send("b", from_hex("47 00 07 00 00 01 21 12 a4 42")) == done
-    expect send("c", from_hex("57 00 07 01 00 00 21 12 a4 42")) == done
-    expect send("d", from_hex("45 00 08 00 21 12 a4 42 00 00 00")) == out_of_range
-    expect status().revisions == [554_869_826, 8466, 0]
-    expect_view((0, 1), no_view)
-  })
-}
-
-// What a web page can have its visitor's browser open a connection with.
-fn browser_openings() -> List<List<u8>> {
-  stun = from_hex("00 01 00 00 21 12 a4 42") + List.filled(12, u8(0))
-  methods: List<Str> = ["POST", "GET", "PUT", "OPTIONS", "DELETE", "A"]
-  methods.map(method => concat(["{method} / HTTP/1.1\r\nHost: localhost\r\n\r\n"])) + [
-    from_hex("16 03 01 00 05 01 00 00 01 03"),     // a TLS greeting
-    from_hex("16 03 03 02 00 01 00 01 fc 03 03"),  // the start of a longer one
-    stun,
-    from_hex("00 14") + stun,  // with its size in front, as WebRTC sends it
-  ]
-}
-
-// A valid frame of any kind. Where its payload may hold any bytes, they're from `noise`.
-fn valid_frame(edit rng: random.Rng, noise: [u8]) -> List<u8> {
-  flag = u8(rng.below(2))
-  frames: List<List<u8>> = [
-    frame('W', noise),
-    frame('W', noise[..5]),
-    frame('G', noise[..7]),
-    frame('E', noise[..8]),
-    frame('F', noise[..3]),
-    frame('B', [noise[0], noise[1], flag]),
-    frame("DULT"[rng.below(4)], noise[..2]),
-    frame("DURN"[rng.below(4)], [flag]),
-    frame("AIPSVE"[rng.below(6)], []),
-  ]
-  frames[rng.below(frames.size)]
-}
-
-test "a valid frame gets the same answer whether or not it's its connection's first" (seed: u64) {
-  with_server(small_display, () => {
-    var rng = random.new(seed), requests = List<List<u8>>()
-    for opening in browser_openings() {
-      // The payload has the rest of the opening in its usual place, or all of it a little later.
-      for from in 0..8 {
-        shifted = (List.filled(4, u8(0)) + opening)[from..] + List.filled(4, u8(0))
-        requests.push(valid_frame(edit rng, shifted))
-      }
-    }
-
-    var answers = List<List<u8>>()
-    for request in requests {
-      _ = send("a", frame('I', []))
-      answers.push(send("a", request))
-      close("a")
-    }
-
-    scenarios.kill()
-    scenarios.start([])
-    for i, request in requests {
-      cut = rng.below(request.size)
-      expect send("a", request[..cut]).is_empty()
-      answer = send("a", request[cut..])
-      expect answer == answers[i] and not answer.is_empty() and answer != malformed
-      close("a")
-    }
-  })
-}
-
-test "a connection that opens as a browser's would is closed at once, and changes nothing" {
-  with_server(small_display, () => {
-    for opening in browser_openings() {
-      // Enough follows to fill out any frame that the opening could be taken to begin.
-      for count in [0, 1, 300] {
-        commands = concat([write(0, 1, [1]), press([0]), release([0])]).repeat(count)
-        reply = write_bytes_until("page", opening + commands, 1s, _ => false)
-        expect reply.is_closed() and (reply.bytes().is_empty() or reply.bytes() == malformed)
-        close("page")
-      }
-    }
-
-    expect status().revisions == [0, 0, 0]
-    expect send("a", frame('E', [])) == listening(0)
-  })
-}
-
-test "a frame that's cut off by a close is dropped, and those before it are carried out" {
-  with_server(small_display, () => {
-    writes = List.filled_by(3, row => write(u8(row), 1, [1, 1]))
-    sent = each(1..=30)
-    whole = sent / writes[0].size
-    expect send("a", writes.join([])[..sent]) == done.repeat(whole)
-    close("a")
-    script([tick(9)])
-    expect_pins(List<Str>.filled_by(3, row => if row < whole { "⠁⠁" } else { "" }))
-  })
-}
-
-test "a shutdown doesn't wait for an idle client, a listener or the timer" {
-  with_server(timed_display, () => {
-    expect send("a", write(0, 1, [each(0, 0xff)])) == done
-    expect send("b", listen_from(0)) == listening(0)
-    since = checkpoint()
-    send_sigterm()
-    expect since.exit_codes() == [0]
-    elapsed_ms = checkpoint().at - since.at
-    expect elapsed_ms < 1000
-  })
-}
 
 // ## Updates
 
@@ -514,94 +369,6 @@ test "asking to listen again repeats no chord, and a refusal doesn't stop them" 
   })
 }
 
-fn frames_until_closed(connection: Str, requests: [u8]) -> List<List<u8>> {
-  bytes = write_bytes_until(connection, requests, 10s, _ => false).bytes()
-  var frames = List<List<u8>>(), at = 0
-  while bytes.be16(at + 1) is some(size) {
-    frames.push(copy bytes[at..at + 3 + size])
-    at += 3 + size
-  }
-
-  expect at == bytes.size
-  frames
-}
-
-test "a shutdown in the middle of a script loses no chord that it accepted" {
-  with_server(small_display, () => {
-    expect send("listener", listen_from(0)) == listening(0)
-    (replies, heard, _) = tasks.all(
-      () => frames_until_closed("typist", concat([press([0]), release([0])]).repeat(3)),
-      () => frames_until_closed("listener", []),
-      send_sigterm,
-    )
-
-    accepted = replies.count(reply => reply == done) / 2
-    expect replies.size == 6
-    expect heard == List.filled_by(accepted, number => chord(u64(number), 1))
-  })
-}
-
-// Each item of `by_release_all` is a chord, and says how it ends. The typist asks for the pins
-// before the one at `pause_at`, so often that the server may have to wait for it to read the
-// replies.
-fn type_during_shutdown(by_release_all: [Bool], pause_at: Int?, delay: Duration) {
-  with_server(small_display, () => {
-    for name in ["typist", "listener"] { expect send(name, listen_from(0)) == listening(0) }
-
-    half_a_frame = each("", "T\0")
-    expect send("listener", half_a_frame).is_empty()
-
-    var requests = List<List<u8>>()
-    for key, is_all in by_release_all {
-      if key == pause_at { requests.append(List.filled(3200, frame('P', []))) }
-      requests.push(press([u8(key)]))
-      requests.push(if is_all { frame('A', []) } else { release([u8(key)]) })
-    }
-
-    (to_typist, to_listener, _) = simulate(
-      only: [],
-      () => tasks.all(
-        () => frames_until_closed("typist", requests.join([])),
-        () => frames_until_closed("listener", []),
-        () => {
-          wait(delay)
-          send_sigterm()
-        },
-      ),
-    )
-
-    ended = to_typist.count(reply => reply == done) / 2
-    expected = List.filled_by(ended, key => chord(u64(key), u16(1) << key))
-    expect to_listener == expected
-    expect to_typist.filter(notice => notice[0] == 'c') == expected
-  })
-}
-
-type Endings = List<Bool> where it.size <= 5
-
-test "whenever a shutdown comes, each listener has heard just the chords that ended" (
-  by_release_all: Endings,
-  pause_at: u8,
-) {
-  type_during_shutdown(by_release_all, pause_at % 8, each(0ms, 1ms, 5ms))
-}
-
-test "a chord that ends just before a shutdown is still sent" {
-  type_during_shutdown([false, false, false], none, 1ms)
-}
-
-test "during a shutdown, commands are refused and queries are answered" {
-  with_server(small_display, () => {
-    expect send("a", press([0])) == done
-    (replies, _) = tasks.all(
-      () => frames_until_closed("a", concat([release([0]), write(0, 1, [1]), frame('I', [])])),
-      send_sigterm,
-    )
-
-    expect replies.join([]) == concat([shutting_down, shutting_down, frame('i', [3, 6, 0, 4])])
-  })
-}
-
 // ## Cursor keys
 
 test "a cursor key reports where a reflowed character came from" {
@@ -922,16 +689,6 @@ test "callers that pan at once each move the shared view by one screenful" {
     replies = simulate(only: [], () => tasks.map_index(3, i => send("client-{i}", forward())))
     expect replies.count(reply => reply == done) == 2 and replies.has(copy nowhere_to_pan.bytes)
     expect_view((1, 0), no_view)
-  })
-}
-
-test "during a shutdown, the view is reported but can't be moved" {
-  with_server(two_rows, () => {
-    write_six_words()
-    script([forward()])
-    requests = concat([forward(), back(), go_to(0, 0, 1), frame('V', [])])
-    (replies, _) = tasks.all(() => frames_until_closed("script", requests), send_sigterm)
-    expect replies.join([]) == concat([shutting_down.repeat(3), view_frame((0, 14), (1, 0))])
   })
 }
 

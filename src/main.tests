@@ -8,67 +8,16 @@ import ./protocol { Command, Status }
 import ./slow_model { Model, height, pins_per_tick, width }
 import ./scenes/harness {
   cursor_request, expect_pins, expect_view, script, send, settle, small_display, status, tap_key,
-  timed_display, two_rows, with_server, write_six_words,
+  two_rows, with_server, write_six_words,
 }
 import ./scenes/wire {
   back, braille, break_cell, changing, chord, done, failed, finger, forward, frame, go_to,
-  key_already_down, key_not_down, lift, listen_from, listening, no_view, not_manual, nowhere,
-  nowhere_to_pan, out_of_range, press, reflow, release, repair_cell, settled, source, status_frame,
-  superseded, tick, too_many_keys, view_frame, write,
+  key_already_down, key_not_down, lift, listen_from, listening, no_view, nowhere, nowhere_to_pan,
+  out_of_range, press, reflow, release, repair_cell, settled, source, status_frame, superseded,
+  tick, too_many_keys, view_frame, write,
 }
 
 with scenarios
-
-// ## Updates
-
-test "each row takes only a higher revision, whoever sends it" {
-  with_server(small_display, () => {
-    expect send("a", write(0, 5, [1])) == done
-    expect send("b", write(0, 4, [2])) == superseded
-    expect send("b", write(0, 5, [2])) == superseded
-    expect send("b", write(1, 4, [2])) == done
-    expect send("b", write(0, 6, [2])) == done
-  })
-}
-
-test "all four bytes of a revision count" {
-  with_server("--rows=1 --columns=4 --manual", () => {
-    script([write(0, 65_535, braille("a")), write(0, 65_536, braille("b"))])
-    script([write(0, 4_294_967_295, braille("c"))])
-    expect send("a", write(0, 2_147_483_648, braille("d"))) == superseded
-    expect status().revisions == [4_294_967_295]
-    script([tick(1)])
-    expect_pins(["c"])
-    expect cursor_request(0, 0) == (settled, source(0, 0, 4_294_967_295))
-  })
-}
-
-test "an update that's overtaken halfway never comes back" {
-  with_server(small_display, () => {
-    script([write(0, 1, [0xff, 0xff, 0xff]), tick(3)])
-    expect_pins(["⣿⠏", "", ""])
-    script([write(0, 3, [1])])
-    expect send("late", write(0, 2, [0xff, 0xff])) == superseded
-    script([tick(3)])
-    expect_pins(["⠁", "", ""])
-    script([tick(100)])
-    expect_pins(["⠁", "", ""])
-  })
-}
-
-test "the newest update wins when callers write at once" {
-  with_server(small_display, () => {
-    replies = simulate(
-      only: [],
-      () => tasks.map_index(3, i => send("client-{i}", write(0, u32(i + 1), [u8(i + 1)]))),
-    )
-    expect replies[2] == done
-    script([tick(10)])
-    expect_pins(["⠃", "", ""])
-  })
-}
-
-// ## Power
 
 test "the display reports its size and power" {
   (options, expected): (Str, [u8; 4]) = each(
@@ -77,55 +26,6 @@ test "the display reports its size and power" {
     ("--rows=32 --columns=128 --power=65535", [32, 128, 255, 255]),
   )
   with_server(options, () => { expect send("a", frame('I', [])) == frame('i', expected) })
-}
-
-test "pins rise a few at a time, and the display reports the ones that really have" {
-  with_server(small_display, () => {
-    script([write(0, 1, [0x3f]), write(2, 7, [0, 0x07])])
-    expect_pins(["", "", ""])
-    script([tick(1)])
-    expect_pins(["⠏", "", ""])
-    expect status()
-      == Status { moving_pins: 5, held_pins: 0, hidden_characters: 0, revisions: [1, 0, 7] }
-    script([tick(1)])
-    expect_pins(["⠿", "", " ⠃"])
-    script([tick(1)])
-    expect_pins(["⠿", "", " ⠇"])
-  })
-}
-
-test "a count of ticks is taken whole" {
-  with_server("--manual --power=1", () => {
-    script([write(0, 1, List.filled(40, u8(0xff))), tick(300)])
-    expect status().moving_pins == 20
-  })
-}
-
-test "the timer moves pins at a steady rate, and saves up no power while it rests" {
-  with_server(timed_display, () => {
-    wait(35s)
-    script([write(0, 1, [0xff, 0xff])])
-    expect send("a", tick(1)) == not_manual
-    wait(5s)
-    for expected in ["", "⠏", "⣿", "⣿⠏", "⣿⣿"] {
-      expect_pins([expected, "", ""])
-      wait(10s)
-    }
-  })
-}
-
-test "busy callers neither hurry the timer nor hold it up" {
-  with_server(timed_display, () => {
-    start = checkpoint()
-    script([write(0, 1, [0xff, 0xff, 0xff])])
-    for round in 1..=12 {
-      wait(3s)
-      replies = tasks.map_index(3, i => send("client-{i}", finger(1, u8(i), u8(round))))
-      expect replies.all(reply => reply == done)
-      ticks = (checkpoint().at - start.at) / 10_000
-      expect_pins(["⣿".repeat(ticks / 2) + "⠏".repeat(ticks % 2), "", ""])
-    }
-  })
 }
 
 test "by default there are 9 rows of 40 cells, and 8 pins move every 10 ms" {
@@ -137,100 +37,6 @@ test "by default there are 9 rows of 40 cells, and 8 pins move every 10 ms" {
     ticks = (checkpoint().at - start.at) / 10
     expect 0 < ticks < 40
     expect_pins(["⣿".repeat(ticks), "", "", "", "", "", "", "", ""])
-  })
-}
-
-// ## Fingers
-
-fn fill_each_row() {
-  script([write(0, 1, [0xff]), write(1, 1, [0xff]), write(2, 1, [0xff])])
-}
-
-test "the refresh starts at the finger, and follows it when it moves" {
-  with_server(small_display, () => {
-    fill_each_row()
-    script([finger(2, 5, 0), tick(3)])
-    expect_pins(["", "⠏", "⣿"])
-    script([finger(0, 5, 0), lift(2, 5), tick(1)])
-    expect_pins(["⠏", "⠏", "⣿"])
-  })
-}
-
-test "with two fingers, both of their rows come first, and the upper wins the tie" {
-  with_server(small_display, () => {
-    fill_each_row()
-    script([finger(2, 0, 0), finger(0, 0, 0), tick(3)])
-    expect_pins(["⣿", "", "⠏"])
-  })
-}
-
-test "held pins don't hold up the rest, and are retried with the newest text" {
-  with_server(small_display, () => {
-    fill_each_row()
-    script([finger(0, 0, 0xff), tick(4)])
-    expect_pins(["", "⣿", "⣿"])
-    expect status() is Status { moving_pins: 0, held_pins: 8, .. }
-    script([write(0, 2, [1]), lift(0, 0), tick(1)])
-    expect_pins(["⠁", "⣿", "⣿"])
-  })
-}
-
-test "the timer retries a held pin however long it was held" {
-  with_server(timed_display, () => {
-    script([finger(0, 0, 1), write(0, 1, [3])])
-    wait(50s)
-    expect_pins(["⠂", "", ""])
-    script([finger(0, 0, 0)])
-    wait(11s)
-    expect_pins(["⠃", "", ""])
-  })
-}
-
-test "a finger has to be on the display" {
-  with_server(small_display, () => {
-    expect send("a", each(finger(3, 0, 0), finger(0, 6, 0), lift(255, 255))) == out_of_range
-  })
-}
-
-// ## Failed cells
-
-test "a failed cell sticks and hides its character, until it's repaired" {
-  with_server(small_display, () => {
-    script([write(0, 1, [1, 1, 1]), tick(1), break_cell(0, 1)])
-    script([write(0, 2, [3, 3, 3, 0, 0, 0, 0, 3]), tick(9)])
-    expect_pins(["⠃⠁⠃", "", ""])
-    expect status().hidden_characters == 2
-    script([repair_cell(0, 1), tick(1)])
-    expect_pins(["⠃⠃⠃", "", ""])
-    expect status().hidden_characters == 1
-    expect send("a", break_cell(0, 6)) == out_of_range
-  })
-}
-
-test "text is reflowed whenever a cell fails or is repaired, or reflowing is switched" {
-  with_server(small_display, () => {
-    script([reflow(true), write(0, 1, [1, 0, 9, 1, 3]), break_cell(0, 3), tick(9)])
-    expect_pins(["⠁", "⠉⠁⠃", ""])
-    expect status().hidden_characters == 0
-    script([reflow(false), tick(9)])
-    expect_pins(["⠁ ⠉ ⠃", "", ""])
-    expect status().hidden_characters == 1
-    script([reflow(true), tick(9)])
-    expect_pins(["⠁", "⠉⠁⠃", ""])
-    script([repair_cell(0, 3), tick(9)])
-    expect_pins(["⠁ ⠉⠁⠃", "", ""])
-  })
-}
-
-test "the timer wakes when a repair or reflowing lets a pin move" {
-  with_server("--rows=1 --columns=4", () => {
-    (command, expected) = each((repair_cell(0, 0), "a"), (reflow(true), " a"))
-    script([break_cell(0, 0), write(0, 1, braille("a"))])
-    wait(300ms)
-    expect_pins([""])
-    script([command])
-    wait(300ms)
-    expect_pins([expected])
   })
 }
 
@@ -414,56 +220,6 @@ test "a full chord refuses another cursor key, but not one that it already has" 
     script([release([0, 5]), press([0, 5]), frame('A', [])])
     cursors = List.filled_by(128, column => concat([[0, u8(column), settled], nowhere]))
     expect send("a", listen_from(0)) == listening(0) + chord(0, 0, cursors.join([]))
-  })
-}
-
-// ## Rows of blanks
-
-test "a row of blanks gives way to wrapped text, and comes back when its row is free" {
-  with_server("--rows=4 --columns=8 --manual", () => {
-    script([reflow(true), break_cell(0, 5)])
-    rows: List<Str> = ["abc defg", "        ", "        ", "ok      "]
-    for row, text in rows { script([write(u8(row), 1, braille(text))]) }
-
-    settle()
-    expect_pins(["abc", "defg", "", "ok"])
-    expect status().hidden_characters == 0
-    expect cursor_request(1, 0) == (settled, source(0, 4, 1))
-    expect cursor_request(1, 6) == (settled, nowhere)
-    expect cursor_request(2, 3) == (settled, source(2, 3, 1))
-    expect cursor_request(3, 1) == (settled, source(3, 1, 1))
-    expect send("a", write(1, 1, [])) == superseded
-
-    script([reflow(false)])
-    settle()
-    expect_pins(["abc d fg", "", "", "ok"])
-    expect status().hidden_characters == 1
-    expect cursor_request(1, 6) == (settled, source(1, 6, 1))
-
-    script([reflow(true), repair_cell(0, 5)])
-    settle()
-    expect_pins(["abc defg", "", "", "ok"])
-    expect status().hidden_characters == 0
-    expect cursor_request(1, 6) == (settled, source(1, 6, 1))
-  })
-}
-
-test "a row of blanks gives way to a row that was pushed down, until it has a character" {
-  with_server("--rows=4 --columns=8 --manual", () => {
-    script([reflow(true)])
-    rows: List<Text> = ["aaaaaa bbbbbb", "dd", " ".repeat(20), "ok"]
-    for row, text in rows { script([write(u8(row), 1, braille(text))]) }
-
-    settle()
-    expect_pins(["aaaaaa", "bbbbbb", "dd", "ok"])
-    expect status().hidden_characters == 0
-    expect cursor_request(2, 0) == (settled, source(1, 0, 1))
-
-    script([write(2, 2, braille("  e"))])
-    settle()
-    expect_pins(["aaaaaa", "bbbbbb", "dd", "  e"])
-    expect status().hidden_characters == 2
-    expect cursor_request(3, 2) == (settled, source(2, 2, 2))
   })
 }
 

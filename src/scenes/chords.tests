@@ -141,3 +141,16 @@ test "asking to listen again repeats no chord, and a refusal doesn't stop them" 
     expect send("a", []) == chord(1, 2)
   })
 }
+
+test "a listener can ask for earlier chords again, on the same connection" {
+  with_server(small_display, () => {
+    expect send("a", frame('E', [])) == listening(0)
+    for key in 0..3 { tap_key([u8(key)]) }
+
+    expect send("a", []) == concat([chord(0, 1), chord(1, 2), chord(2, 4)])
+    expect send("a", listen_from(1)) == concat([listening(1), chord(1, 2), chord(2, 4)])
+    tap_key([3])
+    expect send("a", []) == chord(3, 8)
+    expect send("a", []).is_empty()
+  })
+}

@@ -138,3 +138,12 @@ test "a frame that's cut off by a close is dropped, and those before it are carr
     expect_pins(List<Str>.filled_by(3, row => if row < whole { "⠁⠁" } else { "" }))
   })
 }
+
+test "a connection that never sends a byte is closed after 60 seconds, with no reply" {
+  with_server(small_display, () => {
+    before = write_bytes("a", [], 59s)
+    expect before.bytes().is_empty() and not before.is_closed()
+    after = write_bytes("a", [], 2s)
+    expect after.bytes().is_empty() and after.is_closed()
+  })
+}

@@ -1,9 +1,13 @@
 // What a cursor key reports of the cell above it.
 import server/scenarios
-import ./harness { cursor_request, script, send, small_display, with_server }
+import ../protocol { Status }
+import ./harness {
+  cursor_request, expect_pins, script, send, settle, small_display, status, with_server,
+}
 import ./wire {
-  break_cell, changing, chord, failed, frame, key_not_down, listen_from, listening, nowhere,
-  out_of_range, press, reflow, release, settled, source, tick, too_many_keys, write,
+  braille, break_cell, changing, chord, failed, forward, frame, key_not_down, listen_from,
+  listening, nowhere, out_of_range, press, reflow, release, settled, source, tick, too_many_keys,
+  write,
 }
 
 with scenarios
@@ -32,6 +36,19 @@ test "a cursor key reports the old character until the new one has formed" {
     expect cursor_request(0, 0) == (changing, source(0, 0, 1))
     script([tick(1)])
     expect cursor_request(0, 0) == (settled, source(0, 0, 2))
+  })
+}
+
+test "just after a pan, a cell that already has its new pattern reports the new character" {
+  with_server("--rows=1 --columns=3 --manual", () => {
+    script([reflow(true), write(0, 1, braille("cat bad"))])
+    settle()
+    script([forward()])
+    expect_pins(["cat"])
+    expect status() is Status { moving_pins: 5, held_pins: 0, hidden_characters: 3, .. }
+    expect cursor_request(0, 0) == (changing, source(0, 0, 1))
+    expect cursor_request(0, 1) == (settled, source(0, 5, 1))
+    expect cursor_request(0, 2) == (changing, source(0, 2, 1))
   })
 }
 

@@ -1,11 +1,12 @@
 // Where text goes when cells fail, or rows wrap. src/reflow.tests has the finer cases of reflowing.
 import server/scenarios { wait }
+import ../protocol { Status }
 import ./harness {
   cursor_request, expect_pins, script, send, settle, small_display, status, with_server,
 }
 import ./wire {
-  braille, break_cell, nowhere, out_of_range, reflow, repair_cell, settled, source, superseded,
-  tick, write,
+  braille, break_cell, changing, failed, nowhere, out_of_range, reflow, repair_cell, settled,
+  source, superseded, tick, write,
 }
 
 with scenarios
@@ -37,6 +38,24 @@ test "text is reflowed whenever a cell fails or is repaired, or reflowing is swi
     expect_pins(["⠁", "⠉⠁⠃", ""])
     script([repair_cell(0, 3), tick(9)])
     expect_pins(["⠁ ⠉⠁⠃", "", ""])
+  })
+}
+
+test "a stuck letter can join a reflowed word, and goes once its cell is repaired" {
+  with_server("--rows=1 --columns=4 --manual", () => {
+    script([reflow(true), write(0, 1, braille("cart"))])
+    settle()
+    script([break_cell(0, 2), write(0, 2, braille("ca"))])
+    settle()
+    expect_pins(["car"])
+    expect status() is Status { moving_pins: 0, held_pins: 0, hidden_characters: 0, .. }
+    expect cursor_request(0, 2) == (failed, nowhere)
+
+    script([repair_cell(0, 2)])
+    expect cursor_request(0, 2) == (changing, source(0, 2, 1))
+    settle()
+    expect_pins(["ca"])
+    expect cursor_request(0, 2) == (settled, nowhere)
   })
 }
 

@@ -1,9 +1,11 @@
 // How the pins move: the power limit, the timer and the reader's fingers.
 import tasks
-import server/scenarios { checkpoint, wait }
+import server/scenarios { checkpoint, close, wait }
 import ../protocol { Status }
-import ./harness { expect_pins, script, send, small_display, status, timed_display, with_server }
-import ./wire { done, finger, lift, not_manual, out_of_range, tick, write }
+import ./harness {
+  expect_pins, script, send, settle, small_display, status, timed_display, with_server,
+}
+import ./wire { braille, done, finger, frame, lift, not_manual, out_of_range, tick, write }
 
 with scenarios
 
@@ -101,6 +103,22 @@ test "the timer retries a held pin however long it was held" {
     script([finger(0, 0, 0)])
     wait(11s)
     expect_pins(["⠃", "", ""])
+  })
+}
+
+test "a finger outlasts its connection and `A`, until it's lifted" {
+  with_server("--rows=1 --columns=4 --manual", () => {
+    expect send("dropped", finger(0, 0, 0xff)) == done
+    close("dropped")
+    script([frame('A', []), write(0, 1, braille("cart"))])
+    settle()
+    expect_pins([" art"])
+    expect status() is Status { moving_pins: 0, held_pins: 2, hidden_characters: 0, .. }
+
+    script([lift(0, 0)])
+    settle()
+    expect_pins(["cart"])
+    expect status().held_pins == 0
   })
 }
 

@@ -1,6 +1,6 @@
 // What callers and listeners get at a shutdown. test/shutdown.stet has more, on real sockets.
 import tasks
-import server/scenarios { checkpoint, send_sigterm, wait, write_bytes_until }
+import server/scenarios { checkpoint, send_sigterm, wait, write_bytes, write_bytes_until }
 import ./harness {
   script, send, small_display, timed_display, two_rows, with_server, write_six_words,
 }
@@ -23,15 +23,53 @@ fn frames_until_closed(connection: Str, requests: [u8]) -> List<List<u8>> {
   frames
 }
 
+// Sends SIGTERM, and checks that the server exits with 0 in less than this time.
+fn expect_exit_within(limit: Duration) {
+  since = checkpoint()
+  send_sigterm()
+  expect since.exit_codes() == [0]
+  expect checkpoint().at - since.at < limit.ms()
+}
+
 test "a shutdown doesn't wait for an idle client, a listener or the timer" {
   with_server(timed_display, () => {
     expect send("a", write(0, 1, [each(0, 0xff)])) == done
     expect send("b", listen_from(0)) == listening(0)
-    since = checkpoint()
-    send_sigterm()
-    expect since.exit_codes() == [0]
-    elapsed_ms = checkpoint().at - since.at
-    expect elapsed_ms < 1000
+    expect_exit_within(1s)
+  })
+}
+
+test "a shutdown doesn't wait for a connection that has never sent a byte" {
+  with_server(small_display, () => {
+    expect not write_bytes("a", [], 200ms).is_closed()
+    expect_exit_within(500ms)
+  })
+}
+
+test "a shutdown waits for the rest of a frame, and answers it" {
+  with_server(small_display, () => {
+    info = frame('i', [3, 6, 0, 4])
+    (request, expected) = each((frame('I', []), info), (press([0]), copy shutting_down.bytes))
+    expect send("a", frame('I', [])) == info
+    expect send("a", request[..2]).is_empty()
+    (reply, _) = tasks.all(
+      () => {
+        wait(1s)
+        write_bytes_until("a", request[2..], 10s, _ => false)
+      },
+      () => expect_exit_within(4s),
+    )
+
+    expect reply.bytes() == expected and reply.is_closed()
+  })
+}
+
+test "a shutdown gives up on a frame that's never finished" {
+  with_server(small_display, () => {
+    expect send("a", frame('I', [])) == frame('i', [3, 6, 0, 4])
+    expect send("a", "I\0").is_empty()
+    expect_exit_within(4s)
+    expect send("a", []).is_empty()
   })
 }
 

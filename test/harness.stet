@@ -15,39 +15,41 @@ pub fn start_server(options: List<Text>) -> Server {
   Server { process, port: net.Port.of(number) else panic("that isn't a port") }
 }
 
-pub type Client { pub socket: net.Conn, unread: List<u8> = [] }
+// It reads no further than it's asked to, so a check can also read straight from the socket.
+pub data Client { socket: net.Conn }
 
 pub fn Client.new(port: net.Port) -> Client { Client { socket: net.connect("127.0.0.1", port) } }
 
-pub fn Client.read(edit self, size: Size) -> List<u8> {
-  while @unread.size < size {
-    @unread.extend(@socket.next() else panic("the server hung up"))
+pub fn Client.read(self, size: Size) -> List<u8> {
+  var bytes = List<u8>()
+  while bytes.size < size {
+    if Net.read(@socket, edit bytes, size - bytes.size) is not :ok(_) {
+      panic("the server hung up")
+    }
   }
 
-  rest = @unread.split_off(size)
-  replace(edit @unread, rest)
+  bytes
 }
 
-pub fn Client.read_frame(edit self) -> List<u8> {
+pub fn Client.read_frame(self) -> List<u8> {
   header = @read(3)
   header + @read(header.be16(1) else panic("a header has a size"))
 }
 
-// Returns all that arrives until the server closes or resets the connection. `early` is what has
-// already been read straight from the socket.
-pub fn Client.read_to_end(self, early: [u8] = []) -> List<u8> {
-  var bytes = concat([@unread, early])
+// Returns all that arrives until the server closes or resets the connection.
+pub fn Client.read_to_end(self) -> List<u8> {
+  var bytes = List<u8>()
   while Net.read(@socket, edit bytes, 1 << 20) is :ok(_) {}
 
   bytes
 }
 
-pub fn Client.ask(edit self, request: [u8]) -> List<u8> {
+pub fn Client.ask(self, request: [u8]) -> List<u8> {
   @socket.add(request)
   @read_frame()
 }
 
-pub fn Client.script(edit self, commands: [List<u8>]) {
+pub fn Client.script(self, commands: [List<u8>]) {
   @socket.add(commands.join([]))
   if @read(3 * commands.size) != "o\0\0".repeat(commands.size) { panic("a command was refused") }
 }
@@ -60,6 +62,12 @@ pub fn write(row: Int, revision: Int, patterns: [u8]) -> List<u8> {
   frame('W', concat([[u8(row)], u32(revision).be_bytes(), patterns]))
 }
 
+// The requests that tap key 0 this many times.
 pub fn taps(count: Size) -> List<List<u8>> {
   List.filled_by(2 * count, i => frame(if i % 2 == 0 { 'D' } else { 'U' }, [0]))
+}
+
+// Bit n of `keys` is key n, so a tap of key 0 gives 1.
+pub fn chord(number: Size, keys: u16, cursors: [u8] = []) -> List<u8> {
+  frame('c', concat([u64(number).be_bytes(), keys.be_bytes(), cursors]))
 }

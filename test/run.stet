@@ -3,20 +3,20 @@
 import exec
 import net
 import unix
-import ./harness { Client, frame, start_server, write }
+import ./harness { Client, chord, frame, start_server, taps, write }
 
 fn check_one_of_many_writers_wins(port: net.Port) {
   var clients = List<Client>(), replies = List<List<u8>>()
   for _ in 0..100 { clients.push(Client(port)) }
   for client in clients { client.socket.add(write(0, 1, [0xff])) }
-  for edit client in clients { replies.push(client.read_frame()) }
+  for client in clients { replies.push(client.read_frame()) }
 
   if replies.count(reply => reply == "o\0\0") != 1 { panic("one write has to be taken") }
   if replies.count(reply => reply == "x\0\x01\x03") != 99 { panic("the rest have to be refused") }
 }
 
 fn check_largest_text(port: net.Port) {
-  var client = Client(port)
+  client = Client(port)
   full = List.filled(4096, u8(0xff))
   client.script(List.filled_by(32, row => write(row, 2, full)))
   client.script([frame('R', [1])])
@@ -29,7 +29,9 @@ fn check_largest_text(port: net.Port) {
 // The first chord is every cursor key of the bottom row, which shows the end of the first source
 // row. Then come enough to push it out of the journal.
 fn check_largest_chord_and_full_journal(port: net.Port) {
-  var client = Client(port), early = Client(port), late = Client(port)
+  client = Client(port)
+  early = Client(port)
+  late = Client(port)
   listen = frame('E', u64(0).be_bytes())
   _ = early.ask(listen)
   client.script(List.filled_by(128, column => frame('D', [31, u8(column)])) + [frame('A', [])])
@@ -39,15 +41,13 @@ fn check_largest_chord_and_full_journal(port: net.Port) {
     panic("the last cursor key has to report offset 4095")
   }
 
-  for _ in 0..10 {
-    client.script(List.filled_by(2000, i => frame(if i % 2 == 0 { 'D' } else { 'U' }, [0])))
-  }
+  for _ in 0..10 { client.script(taps(1000)) }
 
   _ = late.ask(listen)
   if late.read_frame() != frame('l', u64(1).be_bytes()) { panic("one chord has to be lost") }
   for number in 1..=10_000 {
-    chord = frame('c', concat([u64(number).be_bytes(), [0, 1]]))
-    if early.read_frame() != chord or late.read_frame() != chord {
+    expected = chord(number, keys: 1)
+    if early.read_frame() != expected or late.read_frame() != expected {
       panic("a chord is out of place")
     }
   }
@@ -56,7 +56,8 @@ fn check_largest_chord_and_full_journal(port: net.Port) {
 // Each of these writes has to reflow the most text that there can be, so together they take a
 // while.
 fn check_long_script_lets_others_in(port: net.Port) {
-  var busy = Client(port), other = Client(port)
+  busy = Client(port)
+  other = Client(port)
   busy.script(List.filled_by(32, row => write(row, 3, List.filled(4096, u8(0)))))
   busy.socket.add(List.filled_by(2000, i => write(0, 4 + i, [])).join([]))
   loop {
@@ -71,7 +72,7 @@ fn check_long_script_lets_others_in(port: net.Port) {
 // The first row fills all but the bottom row of the display, so 30 of the longest rows of blanks
 // give way to it.
 fn check_largest_rows_of_blanks(port: net.Port) {
-  var client = Client(port)
+  client = Client(port)
   text = List.filled(31 * 128, u8(1))
   client.script(List.filled_by(32, row => write(row, 3000, List.filled(4096, u8(0)))))
   client.script([write(0, 3001, text), write(31, 3001, [3]), frame('T', [0xff, 0xff])])
@@ -85,7 +86,7 @@ fn check_largest_rows_of_blanks(port: net.Port) {
 // With one working cell, each character is a screenful, and panning back from the end has to follow
 // all 131,072 of them. Laying each one out in full would stall every client for many seconds.
 fn check_longest_pan(port: net.Port) {
-  var client = Client(port)
+  client = Client(port)
   client.script(List.filled_by(4095, at => frame('B', [u8(at / 128), u8(at % 128), 1])))
   client.script(List.filled_by(32, row => write(row, 4000, List.filled(4096, u8(1)))))
   client.script([frame('G', concat([[31, 0x0f, 0xff], u32(4000).be_bytes()]))])
@@ -100,7 +101,7 @@ fn check_longest_pan(port: net.Port) {
 }
 
 fn check_longest_pan_by_keys(port: net.Port) {
-  var client = Client(port)
+  client = Client(port)
   start = Clock.monotonic()
   client.script([frame('D', [9]), frame('U', [9])])
   if Clock.monotonic() - start > 3s { panic("key 9 took too long") }

@@ -5,7 +5,7 @@ import random
 import sockets { Sockets }
 import tasks
 import unix
-import ./harness { Client, Server, frame, start_server, taps, write }
+import ./harness { Client, Server, chord, frame, start_server, taps, write }
 
 // Left to itself, the system may grow a client's buffer until the server has nothing left to send.
 fn new_client(server: Server) -> Client {
@@ -18,7 +18,7 @@ fn new_client(server: Server) -> Client {
 }
 
 fn new_listener(server: Server, first: Size? = none) -> Client {
-  var listener = new_client(server)
+  listener = new_client(server)
   number = u64(first else 0).be_bytes()
   request = if first is none { frame('E', []) } else { frame('E', number) }
   if listener.ask(request) != frame('e', number) { panic("`E` was refused") }
@@ -27,20 +27,20 @@ fn new_listener(server: Server, first: Size? = none) -> Client {
 
 // Each of these chords is key 0 alone. Returns what a listener should be sent for each.
 fn type_small_chords(server: Server, count: Size) -> List<List<u8>> {
-  var typist = Client(server.port)
+  typist = Client(server.port)
   typist.script(taps(count))
-  List.filled_by(count, number => frame('c', concat([u64(number).be_bytes(), [0, 1]])))
+  List.filled_by(count, number => chord(number, keys: 1))
 }
 
 // Each of these is the 128 cursor keys of a row that has no text.
 fn type_large_chords(server: Server, count: Size) -> List<List<u8>> {
-  var typist = Client(server.port)
+  typist = Client(server.port)
   requests = List.filled_by(128, column => frame('D', [0, u8(column)])) + [frame('A', [])]
   for _ in 0..count { typist.script(requests) }
 
   cursors = List.filled_by(128, column => concat([[0, u8(column), 0, 255, 0, 0, 0, 0, 0, 0]]))
-  keys = concat([[0, 0], cursors.join([])])
-  List.filled_by(count, number => frame('c', concat([u64(number).be_bytes(), keys])))
+  cursor_bytes = cursors.join([])
+  List.filled_by(count, number => chord(number, keys: 0, cursors: cursor_bytes))
 }
 
 // Runs `meanwhile` from the moment of the signal, and checks that the server exits in time.
@@ -168,7 +168,7 @@ fn follow(plan: Plan, listener: Client) -> List<u8> {
   }
 
   _ = tasks.sleep(start + plan.reads_at - Clock.monotonic())
-  listener.read_to_end(bytes)
+  bytes + listener.read_to_end()
 }
 
 // The chords that a listener is behind by may fit in its own buffer, or in the server's socket, or

@@ -1,24 +1,19 @@
 // Checks what becomes of a script whose caller closes without waiting for the replies. A simulated
 // client can't close just its sending side.
 import tasks
-import ./harness { Client, chord, frame, start_server, taps, write }
-
-fn full_rows() -> List<List<u8>> {
-  List.filled_by(32, row => write(row, 1, List.filled(4096, u8(0xff))))
-}
-
-fn revisions(client: Client) -> List<u32> {
-  client.ask(frame('S', []))[11..].chunks(4).filter_map(bytes => bytes.be32(0))
-}
+import ./harness { Client, chord, frame, start_server, taps, write_every_row }
 
 fn check_half_close_loses_nothing() {
   server = start_server(["--rows=32"])
   caller = Client(server.port)
   next = Client(server.port)
-  caller.socket.add(concat([(full_rows() + taps(1000)).join([]), "D\0"]))
+  caller.socket.add(concat([
+    (write_every_row(revision: 1, dots: 0xff) + taps(1000)).join([]),
+    "D\0",
+  ]))
   Net.shutdown(caller.socket)
   if caller.read_to_end() != "o\0\0".repeat(2032) { panic("each whole frame has to get `o`") }
-  if revisions(next) != List.filled(32, u32(1)) { panic("every row has to be written") }
+  if next.status().revisions != List.filled(32, u32(1)) { panic("every row has to be written") }
   if next.ask(frame('E', [])) != frame('e', u64(1000).be_bytes()) { panic("a tap was lost") }
   next.script([frame('D', [0])])
 }
@@ -43,10 +38,10 @@ fn check_outright_close_leaves_no_gap() {
   server = start_server(["--rows=32"])
   caller = Client(server.port)
   next = Client(server.port)
-  caller.socket.add(full_rows().join([]))
+  caller.socket.add(write_every_row(revision: 1, dots: 0xff).join([]))
   Net.close(caller.socket)
   _ = tasks.sleep(100ms)
-  found = revisions(next)
+  found = next.status().revisions
   written = found.count(revision => revision == 1)
   if found != List.filled_by(32, row => if row < written { u32(1) } else { 0 }) {
     panic("only some first rows can be written, but the revisions are {found}")

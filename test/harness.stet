@@ -1,6 +1,7 @@
 // What the scripts share: the built server, whose path is in PROGRAM, and a client of it.
 import exec
 import net
+import unix
 
 pub data Server { process: exec.Child, port: net.Port }
 
@@ -13,6 +14,18 @@ pub fn start_server(options: List<Text>) -> Server {
   line = Exec.stream(process, :output)?.next() else panic("the server didn't start")
   number = line.cut_last(':').1?.trim().to_int() else panic("the server didn't give its port")
   Server { process, port: net.Port.of(number) else panic("that isn't a port") }
+}
+
+// Runs a check against a fresh server of the largest size, which then has to stop cleanly.
+pub fn with_largest_display<E>(check: fn(net.Port) fails E) {
+  server = start_server(["--rows=32", "--columns=128", "--power=65535", "--pan-keys"])
+  check(server.port)
+
+  // On Windows, :term is a kill.
+  stopped = exec.stop(server.process, :term, 10s)
+  if stopped is not :exited(0) and Process.system() is not :windows {
+    panic("the server didn't stop cleanly")
+  }
 }
 
 // It reads no further than it's asked to, so a check can also read straight from the socket.
@@ -54,12 +67,28 @@ pub fn Client.script(self, commands: [List<u8>]) {
   if @read(3 * commands.size) != "o\0\0".repeat(commands.size) { panic("a command was refused") }
 }
 
+pub data Status { moving_pins: u16, hidden_characters: u32, revisions: List<u32> }
+
+pub fn Client.status(self) -> Status {
+  reply = @ask(frame('S', []))
+  Status {
+    moving_pins: reply.be16(3) else panic("the status is too short"),
+    hidden_characters: reply.be32(7) else panic("the status is too short"),
+    revisions: reply[11..].chunks(4).filter_map(bytes => bytes.be32(0)),
+  }
+}
+
 pub fn frame(kind: u8, payload: [u8]) -> List<u8> {
   concat([[kind], u16(payload.size).be_bytes(), payload])
 }
 
 pub fn write(row: Int, revision: Int, patterns: [u8]) -> List<u8> {
   frame('W', concat([[u8(row)], u32(revision).be_bytes(), patterns]))
+}
+
+// The requests that fill each of 32 rows with the longest run of one pattern.
+pub fn write_every_row(revision: Int, dots: u8) -> List<List<u8>> {
+  List.filled_by(32, row => write(row, revision, List.filled(4096, dots)))
 }
 
 // The requests that tap key 0 this many times.

@@ -4,7 +4,7 @@ import ./geometry { Spot }
 import ./page { Line, Position }
 import ./pan { Direction }
 import ./slow_model { Model, height, pins_per_tick, spot_of, width }
-import ./view { View }
+import ./view { Location, View }
 
 fn pair_of(view: View) -> (Size, Size) { (view.row, view.offset) }
 
@@ -103,21 +103,21 @@ fn random_display(edit rng: random.Rng) -> Display {
   display
 }
 
-fn characters_of(display: Display) -> List<View> {
-  var characters = List<View>()
+fn characters_of(display: Display) -> List<Location> {
+  var characters = List<Location>()
   for row, line in display.page.lines {
     for offset, dots in line.patterns {
-      if dots != 0 { characters.push(View { row, offset }) }
+      if dots != 0 { characters.push(Location { row, offset }) }
     }
   }
 
   characters
 }
 
-fn characters_with_cells(display: Display) -> List<View> {
+fn characters_with_cells(display: Display) -> List<Location> {
   display.rows
     .flat_map(row => row.cells.filter(cell => not cell.is_failed and not cell.target.is_blank()))
-    .filter_map(cell => cell.target.source.map(at => View { row: at.row, offset: at.offset }))
+    .filter_map(cell => cell.target.source.map(at => Location { row: at.row, offset: at.offset }))
 }
 
 test "panning to the end gives each character a cell once, and panning back skips none" (

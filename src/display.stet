@@ -1,8 +1,8 @@
 // The display: the source text, and the cells that it's laid out on.
 import ./cell { Cell, Condition, Finger, stood_still }
-import ./geometry { ColumnCount, RowCount, Spot, max_cells }
+import ./geometry { ColumnCount, RowCount, Spot }
 import ./layout
-import ./page { Glyph, Line, Page, Position }
+import ./page { Glyph, Line, Page, Position, max_offset }
 import ./pan { Direction }
 import ./pan_promises
 import ./pan_rules
@@ -21,7 +21,7 @@ pub type Display {
 }
   claim @rows.size == @page.lines.size
   claim every row in @rows { row.cells.size == @columns }
-  claim @view.row < @rows.size and @view.offset < max_cells
+  claim @view.row < @rows.size and @view.offset <= max_offset
 
   // No cell is ever aimed at a superseded update.
   claim every row in @rows {
@@ -211,8 +211,8 @@ pub fn Display.go_to(edit self, position: Position) fails Refusal {
   claim all_stood_still(old @rows, @rows)
   claim fingers_of(@rows) == fingers_of(old @rows), failures_of(@rows) == failures_of(old @rows)
 
-  if position.row >= @page.lines.size or position.offset >= max_cells { fail Refusal.out_of_range }
-  if position.revision != @page.lines[position.row].revision { fail Refusal.superseded }
+  if position.row >= @page.lines.size or position.offset > max_offset { fail Refusal.out_of_range }
+  if position.revision != @page.lines[position.row].revision { fail Refusal.wrong_revision }
   @view = View { row: position.row, offset: position.offset }
   aim(edit @rows, @page, @view, @columns, @is_reflowing)
 }

@@ -3,7 +3,6 @@
 
 pub const max_rows = 32
 pub const max_columns = 128
-pub const max_cells = max_rows * max_columns
 
 pub type RowCount = Int where 1 <= it <= max_rows
 pub type ColumnCount = Int where 1 <= it <= max_columns

@@ -1,4 +1,5 @@
-// Decides which character of the source each cell is given.
+// A layout says which character of the source each cell is given. This file makes the one for when
+// reflowing is off, and reflow.stet the one for when it's on.
 import ./geometry { ColumnCount }
 import ./page { Glyph, Page }
 import ./view { View }

@@ -1,11 +1,15 @@
 // The source text: the newest row of dot patterns that callers have sent for each row number.
-import ./geometry { RowCount, max_cells }
+import ./geometry { RowCount, max_columns, max_rows }
 import ./refusal { Refusal }
 
 // A row of the source. In each pattern, bit 0 is dot 1 and bit 7 is dot 8.
 pub data Line { revision: u32 = 0, patterns: Patterns = [] }
 
-pub type Patterns = List<u8> where it.size <= max_cells
+// One row of the source can fill the largest display.
+pub const max_line_size = max_rows * max_columns
+pub const max_offset = max_line_size - 1
+
+pub type Patterns = List<u8> where it.size <= max_line_size
 
 // Where a character is in the source, and in which update of its row.
 pub data Position { row: Size, offset: Size, revision: u32 }
@@ -31,7 +35,7 @@ pub fn Page.write(edit self, row: Size, take line: Line) fails Refusal {
   }
 
   if row >= @lines.size { fail Refusal.out_of_range }
-  if line.revision <= @lines[row].revision { fail Refusal.superseded }
+  if line.revision <= @lines[row].revision { fail Refusal.wrong_revision }
   @lines[row] = line
 }
 

@@ -10,14 +10,14 @@ import ./reflow_rules {
   after_blanks, end_of, fits_at, fits_from, has_text_left, next_at, reflowed_at, start_of, takes,
   word_size,
 }
-import ./view { Excerpt, View }
+import ./view { Excerpt, Location, View }
 
-spec fn is_character(page: Page, at: View) -> Bool {
+spec fn is_character(page: Page, at: Location) -> Bool {
   page.character_at(at.row, at.offset).dots != 0
 }
 
-// With the view here, some cell is given the pattern at this place in the source.
-spec fn has_cell(page: Page, view: View, failed: [List<Bool>], at: View) -> Bool {
+// With the view here, some cell is given the pattern at this location.
+spec fn has_cell(page: Page, view: View, failed: [List<Bool>], at: Location) -> Bool {
   any row, cells in failed {
     any column in 0..cells.size {
       reflowed_at(Excerpt { page, view }, failed, row, column).source is some(source)
@@ -37,8 +37,8 @@ spec fn row_has_cell(page: Page, view: View, failed: [List<Bool>], source_row: I
   }
 }
 
-// How many screenfuls give this place a cell, from the view to the end.
-spec fn times_shown(page: Page, view: View, failed: [List<Bool>], at: View) -> Int {
+// How many screenfuls give this location a cell, from the view to the end.
+spec fn times_shown(page: Page, view: View, failed: [List<Bool>], at: Location) -> Int {
   decreases (page.lines.size - view.row, 4096 - view.offset)
 
   here = if has_cell(page, view, failed, at) { 1 } else { 0 }
@@ -62,7 +62,7 @@ pub proof fn forward_makes_progress(page: Page, view: View, failed: [List<Bool>]
 
 // A screenful has just the characters from its view up to where forward goes, or all the rest if
 // forward is refused.
-pub proof fn screenfuls_meet(page: Page, view: View, failed: [List<Bool>], at: View) {
+pub proof fn screenfuls_meet(page: Page, view: View, failed: [List<Bool>], at: Location) {
   require failed.size == page.lines.size, rules.has_working_cell(failed), is_character(page, at)
 
   claim has_cell(page, view, failed, at)
@@ -95,7 +95,12 @@ pub proof fn forward_keeps_the_indent(page: Page, view: View, failed: [List<Bool
 }
 
 // Panning forward to the end shows each character from the view onward in exactly one screenful.
-pub proof fn each_character_is_shown_once(page: Page, view: View, failed: [List<Bool>], at: View) {
+pub proof fn each_character_is_shown_once(
+  page: Page,
+  view: View,
+  failed: [List<Bool>],
+  at: Location,
+) {
   require failed.size == page.lines.size, rules.has_working_cell(failed), is_character(page, at)
   decreases (page.lines.size - view.row, 4096 - view.offset)
 
@@ -114,7 +119,7 @@ pub proof fn back_skips_nothing(
   view: View,
   failed: [List<Bool>],
   earlier: View,
-  at: View,
+  at: Location,
 ) {
   require failed.size == page.lines.size, back(page, view, failed) == earlier
 

@@ -3,10 +3,10 @@
 import cursor { Cursor }
 import ./cell { Finger }
 import ./display { CursorRequest }
-import ./geometry { Spot, max_cells }
+import ./geometry { Spot }
 import ./journal { Notice }
 import ./keyboard { Chord, KeyId, KeyNumber }
-import ./page { Line, Patterns, Position }
+import ./page { Line, Patterns, Position, max_line_size }
 import ./pan { Direction }
 import ./refusal { Refusal }
 import ./view { View }
@@ -14,7 +14,7 @@ import ./view { View }
 pub const header_size = 3
 
 // The largest request is a write, which has a row and a revision before its patterns.
-pub const max_payload_size = 5 + max_cells
+pub const max_payload_size = 5 + max_line_size
 
 pub type Request = command(Command) | query(Query) | listen(first_number: u64?)
 

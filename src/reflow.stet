@@ -1,5 +1,6 @@
-// Lays the source out from the view, around failed cells. Each source row is a paragraph, which
-// starts on its own row of the display unless the text above has pushed it down.
+// Lays the source out from the view, around failed cells. Here a `line` is a row of the source,
+// counted from the view, and a `row` is a row of the display. Each line is a paragraph, which
+// starts on its own row unless the text above has pushed it down.
 import ./geometry { ColumnCount }
 import ./layout { Layout }
 import ./page { Glyph }
@@ -13,10 +14,10 @@ pub spec fn placed_text(layout: [List<Glyph>]) -> [Glyph] {
   layout.flat_map(glyphs => without_blanks(glyphs))
 }
 
-// The characters of the first `rows` rows of the source, from the view on.
-pub spec fn source_text(excerpt: Excerpt, rows: Int) -> [Glyph] {
-  if rows <= 0 { return [] }
-  source_text(excerpt, rows - 1) + without_blanks(excerpt.characters(rows - 1))
+// The characters of this many lines, from the view on.
+pub spec fn source_text(excerpt: Excerpt, lines: Int) -> [Glyph] {
+  if lines <= 0 { return [] }
+  source_text(excerpt, lines - 1) + without_blanks(excerpt.characters(lines - 1))
 }
 
 // `failed` says whether each cell has failed, by row and then by column.
@@ -42,31 +43,31 @@ pub fn lay_out(excerpt: Excerpt, failed: [List<Bool>], columns: ColumnCount) -> 
   claim rules.is_reflowed(result, excerpt, failed)
 
   var layout: Layout = []
-  for row in 0..excerpt.page.lines.size {
-    invariant placed_text(layout) == source_text(excerpt, row)
+  for line in 0..excerpt.page.lines.size {
+    invariant placed_text(layout) == source_text(excerpt, line)
     invariant rules.start_of(excerpt, failed, layout.size)
-      == rules.resumed(excerpt, row, 0, layout.size)
+      == rules.resumed(excerpt, line, 0, layout.size)
 
-    // A source row that's empty or all blanks gives way to any text that has run onto its row.
-    prove excerpt.is_blank(row) == not rules.has_text_left(excerpt, row, 0)
-    if layout.size > row and excerpt.is_blank(row) { continue }
+    // A line that's empty or all blanks gives way to any text that has run onto its row.
+    prove excerpt.is_blank(line) == not rules.has_text_left(excerpt, line, 0)
+    if layout.size > line and excerpt.is_blank(line) { continue }
 
-    text = excerpt.patterns(row)
+    text = excerpt.patterns(line)
     var next: Size = 0
-    while next < text.size or layout.size <= row {
+    while next < text.size or layout.size <= line {
       invariant placed_text(layout)
-        == source_text(excerpt, row) + without_blanks(excerpt.characters(row)[..next])
-      invariant next == text.size or layout.size <= row or rules.has_text_left(excerpt, row, next)
+        == source_text(excerpt, line) + without_blanks(excerpt.characters(line)[..next])
+      invariant next == text.size or layout.size <= line or rules.has_text_left(excerpt, line, next)
       invariant rules.is_reflowed(layout, excerpt, failed)
       invariant rules.start_of(excerpt, failed, layout.size)
-        == rules.resumed(excerpt, row, next, layout.size)
+        == rules.resumed(excerpt, line, next, layout.size)
 
       if layout.size == failed.size {
-        proof source_text_grows(excerpt, row + 1, excerpt.page.lines.size)
+        proof source_text_grows(excerpt, line + 1, excerpt.page.lines.size)
         return layout
       }
 
-      layout.push(fill_row(excerpt, row, edit next, failed, layout.size))
+      layout.push(fill_row(excerpt, line, edit next, failed, layout.size))
     }
   }
 

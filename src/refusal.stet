@@ -2,7 +2,7 @@
 pub table Refusal  | code: u8 {
   malformed        | 1
   out_of_range     | 2
-  superseded       | 3
+  wrong_revision   | 3
   not_manual       | 4
   key_already_down | 5
   key_not_down     | 6

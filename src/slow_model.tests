@@ -197,7 +197,7 @@ pub fn Model.apply(edit self, command: Command) fails Refusal {
   match command {
     :write(row, line) => {
       if row >= height { fail Refusal.out_of_range }
-      if line.revision <= @lines[row].revision { fail Refusal.superseded }
+      if line.revision <= @lines[row].revision { fail Refusal.wrong_revision }
       @lines[row] = line
     }
     :tick(count) => for _ in 0..Int(count) * pins_per_tick { @move_one_pin() }
@@ -208,7 +208,7 @@ pub fn Model.apply(edit self, command: Command) fails Refusal {
     :pan(:back) => @view = @view_behind() else fail Refusal.nowhere_to_pan
     :go_to(position) => {
       if position.row >= height or position.offset > 4095 { fail Refusal.out_of_range }
-      if position.revision != @lines[position.row].revision { fail Refusal.superseded }
+      if position.revision != @lines[position.row].revision { fail Refusal.wrong_revision }
       @view = (position.row, position.offset)
     }
     :press(key) => @press(key)

@@ -1,10 +1,14 @@
 // The place in the source that the display shows from, and the text as it's seen from there.
 import ./page { Glyph, Page }
 
-// Views compare in reading order. An offset may be past the end of its row.
-pub data View { row: Size, offset: Size }
+// A place in the source, whatever its row's revision. Locations compare in reading order, and an
+// offset may be past the end of its row.
+pub data Location { row: Size, offset: Size }
 
-View is Ordered
+Location is Ordered
+
+// The location that the display shows from.
+pub type View = Location
 
 pub const home: View = View { row: 0, offset: 0 }
 

@@ -83,7 +83,7 @@ proof fn begun_means_a_cell(page: Page, view: View, failed: [List<Bool>], line: 
   }
 }
 
-proof fn cells_come_before_forward(page: Page, view: View, failed: [List<Bool>], at: View) {
+proof fn cells_come_before_forward(page: Page, view: View, failed: [List<Bool>], at: Location) {
   require has_cell(page, view, failed, at)
 
   claim view <= at and if forward(page, view, failed) is some(next) { at < next }
@@ -103,7 +103,7 @@ proof fn cells_come_before_forward(page: Page, view: View, failed: [List<Bool>],
   }
 }
 
-proof fn hidden_comes_after_forward(page: Page, view: View, failed: [List<Bool>], at: View) {
+proof fn hidden_comes_after_forward(page: Page, view: View, failed: [List<Bool>], at: Location) {
   require failed.size == page.lines.size, rules.has_working_cell(failed), is_character(page, at)
   require view <= at, not has_cell(page, view, failed, at)
 

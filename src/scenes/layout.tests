@@ -6,7 +6,7 @@ import ./harness {
 }
 import ./wire {
   braille, break_cell, changing, failed, nowhere, out_of_range, reflow, repair_cell, settled,
-  source, superseded, tick, write,
+  source, wrong_revision, tick, write,
 }
 
 with scenarios
@@ -86,7 +86,7 @@ test "a row of blanks gives way to wrapped text, and comes back when its row is 
     expect cursor_request(1, 6) == (settled, nowhere)
     expect cursor_request(2, 3) == (settled, source(2, 3, 1))
     expect cursor_request(3, 1) == (settled, source(3, 1, 1))
-    expect send("a", write(1, 1, [])) == superseded
+    expect send("a", write(1, 1, [])) == wrong_revision
 
     script([reflow(false)])
     settle()

@@ -8,7 +8,7 @@ import ./harness {
 }
 import ./wire {
   back, braille, break_cell, changing, done, finger, forward, go_to, lift, no_view, nowhere,
-  nowhere_to_pan, out_of_range, reflow, repair_cell, settled, source, superseded, tick, write,
+  nowhere_to_pan, out_of_range, reflow, repair_cell, settled, source, wrong_revision, tick, write,
 }
 
 with scenarios
@@ -18,7 +18,7 @@ with scenarios
 test "a caller can put the view at a position, in just the revision that its row has" {
   with_server("--rows=4 --columns=8 --manual", () => {
     script([write(1, 70_000, braille("a".repeat(4093) + "bcd")), write(2, 1, braille("ef"))])
-    expect send("a", go_to(1, 4094, each(0, 4464, 69_999, 70_001))) == superseded
+    expect send("a", go_to(1, 4094, each(0, 4464, 69_999, 70_001))) == wrong_revision
     expect send("a", each(go_to(4, 0, 0), go_to(1, 4096, 70_000), go_to(1, 4096, 9)))
       == out_of_range
     settle()
@@ -115,7 +115,7 @@ test "refusals, failures, repairs and writes leave the view alone, even past its
   with_server(two_rows, () => {
     write_six_words()
     script([forward()])
-    expect send("a", go_to(0, 0, 0) + go_to(0, 0, 2)) == superseded.repeat(2)
+    expect send("a", go_to(0, 0, 0) + go_to(0, 0, 2)) == wrong_revision.repeat(2)
     expect send("a", go_to(2, 0, 9) + go_to(0, 4096, 1)) == out_of_range.repeat(2)
 
     // The failed cell's pins are stuck at the u.

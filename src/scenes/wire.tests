@@ -65,7 +65,7 @@ pub fn listen_from(number: u64) -> List<u8> { frame('E', number.be_bytes()) }
 pub const done = "o\0\0"
 pub const malformed = "x\0\x01\x01"
 pub const out_of_range = "x\0\x01\x02"
-pub const superseded = "x\0\x01\x03"
+pub const wrong_revision = "x\0\x01\x03"
 pub const not_manual = "x\0\x01\x04"
 pub const key_already_down = "x\0\x01\x05"
 pub const key_not_down = "x\0\x01\x06"

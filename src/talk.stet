@@ -12,8 +12,8 @@ pub const options: listener.Options = listener.Options {
   // A request to a closed socket resets it, which discards the chords that are still on their way.
   // So the socket stays open until its client has them all, or the shutdown's time is up.
   close_wait: shutdown_timeout,
-  // The library's own check for web pages takes some valid frames for STUN. `answer_requests` keeps
-  // them out instead.
+  // The library's own check for web pages takes some valid frames for STUN. `check_first_byte` and
+  // the limit on a frame's size keep them out instead.
   http: true,
   files_per_connection: 0,
   limits: tasks.Limits { cpu: :per_slice(10s), memory: 8 << 20 },
@@ -27,48 +27,74 @@ pub fn handle_connection(edit connection: listener.Connection) fails listener.En
       and protocol.could_begin_request returned true
   }
 
-  var place: Size? = none  // the number of the next chord to send, once the client is listening
-  answer_requests(edit connection, edit place) catch :draining {
+  // A listener's place is the number of the next chord to send it.
+  var place_if_listening: Size? = none
+  serve_until_invalid(edit connection, edit place_if_listening) catch :draining {
     // A chord may have ended just before the shutdown, and a listener can't come back for it.
-    if edit place is some(number) { send_chords(edit connection, edit number) }
-    connection.mark_idle()
+    catch_up(edit connection, edit place_if_listening)
     fail :draining
   }
 }
 
-fn answer_requests(edit connection: listener.Connection, edit place: Size?)
+// An invalid frame ends the connection, since the client may be speaking some other protocol.
+fn serve_until_invalid(edit connection: listener.Connection, edit place_if_listening: Size?)
     fails listener.EndReason {
-  connection.mark_idle()
-  if not protocol.could_begin_request(connection.peek(1)[0]) {
-    return connection.send(protocol.encode(:refused(:malformed)))
+  answer_requests(edit connection, edit place_if_listening) catch Refusal(refusal) {
+    connection.send(protocol.encode(:refused(refusal)))
   }
+}
 
+// Only an invalid frame makes this fail with a refusal.
+fn answer_requests(edit connection: listener.Connection, edit place_if_listening: Size?)
+    fails listener.EndReason | Refusal {
+  check_first_byte(edit connection)
   loop {
-    if edit place is some(number) { send_chords(edit connection, edit number) }
-    connection.mark_idle()  // A shutdown doesn't wait for a connection that is between requests.
-    next = take_request(edit connection) catch refusal {
-      // A bad frame closes the connection, since the client may be speaking some other protocol.
-      return connection.send(protocol.encode(:refused(refusal)))
-    }
-
-    if next is some(request) {
-      reply = respond(request, edit place) catch refusal { :refused(refusal) }
-      connection.send(protocol.encode(reply))
-      connection.mark_idle()
-
-      // Take turns, or a long script would hold up the timer and the other clients.
-      if tasks.sleep(0s) is not :woke { fail :draining }
-    } else if place is some(number) {
-      // A listener may stay silent. TCP keepalive drops a dead one.
-      _ = connection.wait_for_more_input_or(
-        device.chord_ended,
-        forever,
-        () => device.next_chord_number() > number,
-      )
-    } else {
-      connection.fill_buffer()
+    catch_up(edit connection, edit place_if_listening)
+    match take_request(edit connection) {
+      some(request) => answer(edit connection, request, edit place_if_listening)
+      none => wait_for_input_or_chord(edit connection, place_if_listening)
     }
   }
+}
+
+fn check_first_byte(edit connection: listener.Connection) fails listener.EndReason | Refusal {
+  // A shutdown doesn't wait for a client that has yet to send anything.
+  connection.mark_idle()
+  if not protocol.could_begin_request(connection.peek(1)[0]) { fail Refusal.malformed }
+}
+
+fn answer(edit connection: listener.Connection, request: Request, edit place_if_listening: Size?)
+    fails listener.EndReason {
+  reply = respond(request, edit place_if_listening) catch refusal { :refused(refusal) }
+  connection.send(protocol.encode(reply))
+
+  // The reply is whole, so a shutdown during the wait below needn't reset the connection.
+  connection.mark_idle()
+
+  // Take turns, or a long script would hold up the timer and the other clients.
+  if tasks.sleep(0s) is not :woke { fail :draining }
+}
+
+fn wait_for_input_or_chord(edit connection: listener.Connection, place_if_listening: Size?)
+    fails listener.EndReason {
+  place = place_if_listening else return connection.fill_buffer()
+
+  // A listener may stay silent. TCP keepalive drops a dead one.
+  _ = connection.wait_for_more_input_or(
+    device.chord_ended,
+    forever,
+    () => device.next_chord_number() > place,
+  )
+}
+
+// Sends a listener the chords that it has yet to get.
+fn catch_up(edit connection: listener.Connection, edit place_if_listening: Size?)
+    fails listener.EndReason {
+  if edit place_if_listening is some(place) { send_chords(edit connection, edit place) }
+
+  // A shutdown needn't wait for another request, and can close the connection without the reset
+  // that would discard those chords.
+  connection.mark_idle()
 }
 
 fn send_chords(edit connection: listener.Connection, edit place: Size) fails listener.EndReason {
@@ -106,7 +132,7 @@ fn take_request(edit connection: listener.Connection) -> Request? fails Refusal 
   request
 }
 
-fn respond(request: Request, edit place: Size?) -> Reply fails Refusal {
+fn respond(request: Request, edit place_if_listening: Size?) -> Reply fails Refusal {
   // A command is carried out once, and the caller is told whether it was.
   claim before device.carry_out(command) {
     request == :command(command) and not device.carry_out called
@@ -122,12 +148,12 @@ fn respond(request: Request, edit place: Size?) -> Reply fails Refusal {
 
   // A listener starts at the number that it's told, and no other request moves its place.
   claim if succeeds and request is :listen(wanted) {
-    result is :listening(first) and place == first and match wanted {
+    result is :listening(first) and place_if_listening == first and match wanted {
       some(number) => first == number
       none => device.next_chord_number returned first
     }
   } else {
-    place == old place
+    place_if_listening == old place_if_listening
   }
 
   // Listening is only refused for a chord that's in the future.
@@ -147,7 +173,7 @@ fn respond(request: Request, edit place: Size?) -> Reply fails Refusal {
       next_number = u64(device.next_chord_number())
       first_number = wanted else next_number
       if first_number > next_number { fail Refusal.out_of_range }
-      place = Size(first_number)
+      place_if_listening = Size(first_number)
       :listening(Size(first_number))
     }
   }

@@ -1,5 +1,7 @@
 // The one device that all connections share, and what each request does to it. A change runs on a
 // draft, so one that's refused leaves the device as it was.
+part device_rules
+
 import shared_state { SharedState, Visitor }
 import tasks
 import ./display {
@@ -81,115 +83,18 @@ pub fn carry_out(command: Command) fails Refusal {
 }
 
 fn Device.apply(edit self, command: Command) fails Refusal {
-  // A chord is recorded when the last key comes up, once, and at no other time.
-  claim if not (old @keyboard.down).is_empty() and @keyboard.down.is_empty() {
-    @journal.next_number == old @journal.next_number + 1
-      and @journal.chords.get(old @journal.next_number) == old @keyboard.chord
-      and @journal.recorded == old @journal.recorded + [old @keyboard.chord]
-  } else {
-    identical(@journal, old @journal)
-  }
-
-  // A chord holds just the keys that were pressed, and no other request disturbs it.
-  spec keyboard = old @keyboard
-  claim if fails {
-    @keyboard == keyboard
-  } else {
-    match command {
-      :press(key) => only_key_changed(keyboard, @keyboard, key)
-        and is_added(key, keyboard.chord, @keyboard.chord, @display)
-      :release(key) => only_key_changed(keyboard, @keyboard, key)
-        and (@keyboard.down.is_empty() or @keyboard.chord == keyboard.chord)
-      :release_all => @keyboard.down.is_empty()
-      else => @keyboard == keyboard
-    }
-  }
-
-  // Keys, fingers, failures and reflowing are only refused for the reasons in the protocol.
-  claim match command {
-    :press(:numbered(number)) => succeeds == not keyboard.down.has(:numbered(number))
-    :press(:cursor(spot)) => succeeds
-      == (@display.has_cell(spot)
-        and not keyboard.down.has(:cursor(spot))
-        and (keyboard.chord.has_cursor(spot) or keyboard.chord.cursors.size < 128))
-    :release(key) => succeeds == keyboard.down.has(key)
-    :set_finger(spot, _) | :set_failed(spot, _) => succeeds == @display.has_cell(spot)
-    :release_all | :set_reflowing(_) => succeeds
-    :write(_, _) | :tick(_) | :pan(_) | :go_to(_) => true
-  }
-
-  // Pins only move in a tick, and a caller can only ask for one when there's no timer.
-  claim if command is :tick(_) { succeeds == (@pace is :manual) }
-  claim if command is :tick(count) and succeeds {
-    is_refresh(old @display, @display, count * @power)
-  } else {
-    all_stood_still(old @display.rows, @display.rows)
-  }
-
-  // Only a newer write changes the text, and it always replaces just its own row.
-  spec lines = old @display.page.lines
-  claim if command is :write(row, line)
-      and row < lines.size
-      and line.revision > lines[row].revision {
-    succeeds and @display.page.lines == lines.with_item_at(row, line)
-  } else {
-    @display.page.lines == lines and (fails or command is not :write(_, _))
-  }
-
-  // Fingers, failures and reflowing stay just as callers last set them.
-  claim fingers_of(@display.rows)
-    == if command is :set_finger(spot, finger) {
-      with_cell_at(fingers_of(old @display.rows), spot, finger)
-    } else {
-      fingers_of(old @display.rows)
-    }
-
-  claim failures_of(@display.rows)
-    == if command is :set_failed(spot, is_failed) {
-      with_cell_at(failures_of(old @display.rows), spot, is_failed)
-    } else {
-      failures_of(old @display.rows)
-    }
-
-  claim @display.is_reflowing
-    == if command is :set_reflowing(is_on) { is_on } else { old @display.is_reflowing }
-
-  // Only panning, going to a position and ending a panning chord move the view, and each goes just
-  // where it should.
-  spec view = old @display.view
-  claim match command {
-    :pan(direction) => match (old @display).destination_by_rules(direction) {
-      some(destination) => succeeds and @display.view == destination
-      none => fails and @display.view == view
-    }
-    :go_to(position) => if position.row < lines.size
-        and position.offset <= 4095
-        and position.revision == lines[position.row].revision {
-      succeeds and @display.view.row == position.row and @display.view.offset == position.offset
-    } else {
-      fails and @display.view == view
-    }
-    :release(_) | :release_all if @has_pan_keys and @keyboard.down.is_empty() =>
-      @display.view == view_after(keyboard.chord, old @display)
-    else => @display.view == view
-  }
-
-  // Keys leave the whole display alone without the option, while any is still down, and in a chord
-  // that types something or asks for the cursor.
-  claim if command is :press(_) | :release(_) | :release_all {
-    if not @has_pan_keys
-        or not @keyboard.down.is_empty()
-        or (keyboard.chord.keys & 0x1ff) != 0
-        or not keyboard.chord.cursors.is_empty() {
-      identical(@display, old @display)
-    }
-  }
-
-  // Keys never take the reader back without key 9, or forward without key 10.
-  claim if command is :release(_) | :release_all {
-    (@display.view >= view or (keyboard.chord.keys & 0x200) != 0)
-      and (@display.view <= view or (keyboard.chord.keys & 0x400) != 0)
-  }
+  // Each of these rules is in device_rules.stet.
+  claim records_ended_chord(old self, self)
+  claim tracks_keys(old self, self, command, succeeds)
+  claim refuses_only_for_cause(old self, command, succeeds)
+  claim moves_pins_only_in_ticks(old self, self, command, succeeds)
+  claim keeps_newest_text(old self, self, command, succeeds)
+  claim keeps_fingers_as_set(old self, self, command)
+  claim keeps_failures_as_set(old self, self, command)
+  claim keeps_reflowing_as_set(old self, self, command)
+  claim moves_view_as_asked(old self, self, command, succeeds)
+  claim typing_leaves_display_alone(old self, self, command)
+  claim keys_never_pan_the_wrong_way(old self, self, command)
 
   match command {
     :write(row, line) => @display.write(row, line)
@@ -219,41 +124,7 @@ fn Device.end_chord(edit self, take chord: Chord) {
   @journal.record(chord)
 }
 
-// Key 9 alone goes where panning back would, and key 10 alone where panning forward would. The view
-// stays for any other chord, and if there's nowhere to pan.
-spec fn view_after(chord: Chord, display: Display) -> View {
-  if chord == Chord { keys: 0x200 } { return display.destination_by_rules(:back) else display.view }
-  if chord == Chord { keys: 0x400 } {
-    return display.destination_by_rules(:forward) else display.view
-  }
-
-  display.view
-}
-
-// The chord took in this key. A cursor key brings what's above it, the first time that it's
-// pressed.
-spec fn is_added(key: KeyId, before: Chord, after: Chord, display: Display) -> Bool {
-  match key {
-    :numbered(number) => after == Chord { ..before, keys: before.keys | (u16(1) << number) }
-    :cursor(spot) if before.has_cursor(spot) => after == before
-    :cursor(spot) => after.keys == before.keys
-      and after.cursors.last() is some(request)
-      and after.cursors == before.cursors + [request]
-      and request.spot == spot
-      and display.has_cell(spot)
-      and describes(request, display.rows[spot.row].cells[spot.column])
-  }
-}
-
 // ## Time
-
-// Just as many pins moved as there was power for, or all that could. Each went to where the text
-// wants it, and those nearest a finger went first.
-spec fn is_refresh(before: Display, after: Display, power: Int) -> Bool {
-  pins_moved(before.rows, after.rows) == min(power, before.movable_count())
-    and all_only_advanced(before.rows, after.rows)
-    and nearest_went_first(before.rows, after.rows)
-}
 
 // Nothing else happens between these ticks, so one refresh can spend the power of them all.
 fn Device.tick(edit self, count: u16) {

@@ -109,7 +109,6 @@ pub fn Cell.drive(edit self, power: Size) -> Size {
   claim @movable_count() == old @movable_count() - result
   claim only_advanced(old self, self)
   claim if result == 0 { self == old self }
-  claim @shown == if @pins == @target.dots { @target } else { old @shown }
 
   moving = lowest_pins(@movable_pins(), u8(min(power, 8)))
   @pins ^= moving

@@ -40,6 +40,11 @@ pub type Display {
     avoids_failed_cells(@rows) and reads_as_source(@rows, Excerpt { page: @page, view: @view })
   }
 
+  // Pins, fingers and failures are each changed by just one method.
+  claim every method except [refresh] { all_stood_still(old @rows, @rows) }
+  claim every method except [set_finger] { fingers_of(@rows) == fingers_of(old @rows) }
+  claim every method except [set_failed] { failures_of(@rows) == failures_of(old @rows) }
+
 pub spec fn targets_of(rows: [Row]) -> [List<Glyph>] {
   rows.map(row => row.cells.map(cell => cell.target))
 }
@@ -95,8 +100,6 @@ pub fn Display.write(edit self, row: Size, take line: Line) fails Refusal {
   spec lines = old @page.lines
   claim succeeds == (row < lines.size and line.revision > lines[row].revision)
   claim @page.lines == if succeeds { lines.with_item_at(row, line) } else { lines }
-  claim all_stood_still(old @rows, @rows)
-  claim fingers_of(@rows) == fingers_of(old @rows), failures_of(@rows) == failures_of(old @rows)
 
   @page.write(row, line)
   aim(edit @rows, @page, @view, @columns, @is_reflowing)
@@ -105,7 +108,6 @@ pub fn Display.write(edit self, row: Size, take line: Line) fails Refusal {
 pub fn Display.set_failed(edit self, spot: Spot, is_failed: Bool) fails Refusal {
   claim succeeds == (old self).has_cell(spot)
   claim failures_of(@rows) == with_cell_at(failures_of(old @rows), spot, is_failed)
-  claim all_stood_still(old @rows, @rows), fingers_of(@rows) == fingers_of(old @rows)
 
   @check_spot(spot)
   @rows[spot.row].cells[spot.column].set_failed(is_failed)
@@ -113,9 +115,6 @@ pub fn Display.set_failed(edit self, spot: Spot, is_failed: Bool) fails Refusal 
 }
 
 pub fn Display.set_reflowing(edit self, is_reflowing: Bool) {
-  claim all_stood_still(old @rows, @rows)
-  claim fingers_of(@rows) == fingers_of(old @rows), failures_of(@rows) == failures_of(old @rows)
-
   @is_reflowing = is_reflowing
   aim(edit @rows, @page, @view, @columns, @is_reflowing)
 }
@@ -132,7 +131,9 @@ fn failed_cells(rows: [Row]) -> List<List<Bool>> {
   rows.map(row => row.cells.map(cell => cell.is_failed))
 }
 
-// Lays the page out afresh, and gives each cell its new target.
+// Lays the page out afresh, and gives each cell its new target. It takes the fields and not the
+// display, since a Display can't be passed on until its claims hold, and this is what restores
+// them.
 fn aim(edit rows: List<Row>, page: Page, view: View, columns: ColumnCount, is_reflowing: Bool) {
   proved require rows.size == page.lines.size, every row in rows { row.cells.size == columns }
 
@@ -192,8 +193,6 @@ pub fn Display.pan(edit self, direction: Direction) fails Refusal {
   claim succeeds == (destination is not none), @view == (destination else old @view)
   claim if succeeds and direction is :forward { @view > old @view }
   claim if succeeds and direction is :back { @view < old @view }
-  claim all_stood_still(old @rows, @rows)
-  claim fingers_of(@rows) == fingers_of(old @rows), failures_of(@rows) == failures_of(old @rows)
 
   proof pan_promises.forward_makes_progress(@page, @view, failures_of(@rows))
   @view = @destination(direction) else fail Refusal.nowhere_to_pan
@@ -208,8 +207,6 @@ pub fn Display.go_to(edit self, position: Position) fails Refusal {
       and position.revision == @page.lines[position.row].revision)
   claim @view
     == if succeeds { View { row: position.row, offset: position.offset } } else { old @view }
-  claim all_stood_still(old @rows, @rows)
-  claim fingers_of(@rows) == fingers_of(old @rows), failures_of(@rows) == failures_of(old @rows)
 
   if position.row >= @page.lines.size or position.offset > max_offset { fail Refusal.out_of_range }
   if position.revision != @page.lines[position.row].revision { fail Refusal.wrong_revision }
@@ -222,14 +219,13 @@ pub fn Display.go_to(edit self, position: Position) fails Refusal {
 pub fn Display.set_finger(edit self, spot: Spot, finger: Finger?) fails Refusal {
   claim succeeds == (old self).has_cell(spot)
   claim fingers_of(@rows) == with_cell_at(fingers_of(old @rows), spot, finger)
-  claim all_stood_still(old @rows, @rows), failures_of(@rows) == failures_of(old @rows)
 
   @check_spot(spot)
   @rows[spot.row].cells[spot.column].set_finger(finger)
 }
 
 // How many rows each row is from the nearest finger. With no finger, all of them count as 0.
-pub fn Display.finger_distances(self) -> List<Int> {
+fn Display.finger_distances(self) -> List<Int> {
   claim result.size == @rows.size
   claim every at, distance in result {
     every other, row in @rows {
@@ -376,15 +372,6 @@ pub fn Display.refresh(edit self, power: Size) -> Size {
   claim all_only_advanced(old @rows, @rows)
 
   // A row is only given power once every row that's nearer a finger has no pin left that can move.
-  claim every near in 0..@rows.size {
-    every far in 0..@rows.size {
-      if (old @finger_distances())[near] < (old @finger_distances())[far]
-          and @rows[far] != (old @rows)[far] {
-        @rows[near].movable_count() == 0
-      }
-    }
-  }
-
   claim nearest_went_first(old @rows, @rows)
 
   distances = @finger_distances()

@@ -18,7 +18,7 @@
 Here a character is any pattern but a blank, and a word is a run of characters.
 
 **Updates**
-- Callers that share a row have to share its numbering. Revisions don't wrap, so a row that's given the highest can't be written again until a restart.
+- Revisions don't wrap, so a row that's given the highest can't be written again until a restart.
 
 **Pins**
 - Lowering a pin takes as much power as raising one, and a held pin takes none. Power that a tick doesn't use isn't saved up.
@@ -45,7 +45,6 @@ Here a character is any pattern but a blank, and a word is a run of characters.
 - `G` checks the row and the offset before the revision. The offset may be past the row's end.
 
 **Keys**
-- Keys and fingers belong to the display, and stay down when the connection that pressed them closes.
 - Releasing a cursor key that's off the display is refused as a key that isn't down.
 - A cursor key's position is taken when it first goes down in a chord, and reported when the chord ends.
 
